@@ -1,0 +1,2 @@
+# Mosaic by Candlelight
+A TCP server for the game in SPEC.md.

@@ -1,0 +1,68 @@
+// The start of a connection, where a player takes a new name or shows the key to an old one.
+import codec
+import server/listener
+import server/rate
+import server/rules
+import ./guests { Name }
+import ./state { database }
+
+const max_line_size = 256
+const new_names = rate.Rate { name: "new names", n: 500, per: 24h }
+
+const greeting = """
+  MOSAIC BY CANDLELIGHT
+  Type a name to sign the guest book, or your name and key if you've been before.
+
+  """
+
+// Returns none if the player was turned away.
+pub fn admit(edit connection: listener.Connection) -> Name? {
+  connection.send(greeting)
+  loop {
+    connection.mark_idle()
+    line = connection.read_line(max_line_size).utf8_lossy().lower_ascii()
+    match line.words().list() {
+      [] => {}
+      [word] if Name.of(word) is some(name) => {
+        if not database.state().guest_book.has(name) { return sign(edit connection, name) }
+        connection.send("That name is taken. Add its key, or type another.\n")
+      }
+      [word, key] if Name.of(word) is some(name) => {
+        if not database.state().guest_book.admits(name, key) {
+          return turn_away(edit connection, "That isn't the key to that name. A name is one word.")
+        }
+
+        connection.send("Welcome back, {name}.\n")
+        return name
+      }
+      else => return turn_away(edit connection, "A name is 1 to 16 of a-z, 0-9, - and _.")
+    }
+  }
+}
+
+fn sign(edit connection: listener.Connection, name: Name) -> Name? {
+  if not rate.spend(new_names, "{connection.source()}", 1) {
+    return turn_away(edit connection, "Your address has signed too many names today.")
+  }
+
+  key = codec.hex(Random.bytes(16))
+  is_new = database.change(
+    rules.no_caller(),
+    (state, _) => state.guest_book.sign(name, key),
+  ) catch e {
+    Log.line("can't save a guest: {e}")
+    return turn_away(edit connection, "The guest book can't be signed just now.")
+  }
+
+  if not is_new {
+    return turn_away(edit connection, "Someone has just taken that name.")
+  }
+
+  connection.send("Welcome, {name}. To come back another day, type: {name} {key}\n")
+  name
+}
+
+fn turn_away(edit connection: listener.Connection, reason: Str) -> Name? {
+  connection.send("{reason}\n")
+  none
+}

@@ -1,0 +1,29 @@
+// The guest book. A name belongs to whoever holds the key that was given out with it.
+import sha256
+import server/store
+
+const max_guests = 100_000
+const name_bytes = ascii_set_where(c => c is 'a'..='z' | '0'..='9' | '-' | '_')
+
+pub type Name = Text where 1 <= it.size <= 16 and it.bytes.all(byte => name_bytes.has(byte))
+
+data Guest { key_hash: [u8; 32] }
+
+pub type GuestBook { guests: store.Table<Text, Guest> = store.Table(max_rows: max_guests) }
+pub GuestBook is store.Tables
+
+pub fn GuestBook.new() -> GuestBook { GuestBook {} }
+
+pub fn GuestBook.has(self, name: Name) -> Bool { @guests.has(name) }
+
+// Returns false if the name is taken.
+pub fn GuestBook.sign(edit self, name: Name, key: Str) -> Bool {
+  if @has(name) { return false }
+  @guests.insert(name, Guest { key_hash: sha256.sha256(key) })
+  true
+}
+
+pub fn GuestBook.admits(self, name: Name, key: Str) -> Bool {
+  guest = @guests.get(name) else return false
+  sha256.constant_time_eq(guest.key_hash, sha256.sha256(key))
+}

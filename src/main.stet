@@ -1,0 +1,36 @@
+// mosaic --listen HOST:PORT [--data DIR]
+//
+// Mosaic by Candlelight: a wall of tilted gold tiles, for a line-by-line client such as netcat.
+import cli
+import net
+import system
+import tasks
+import server/listener
+import server/saved_state
+import ./state { database }
+import ./talk
+
+data Options is cli.Cli {
+  listen: net.Address,  // where players connect
+  data: cli.File?,      // the folder that holds the wall (data by default)
+}
+
+fn serve(options: Options) {
+  address = options.listen
+  has_listened = listener.serve(
+    address.host,
+    address.port,
+    talk.options,
+    port => Console.line("listening on {address.line_with_port(port)}"),
+    connection => talk.handle_connection(edit connection),
+    talk.send_goodbye,
+  )
+  if not has_listened { tasks.quit(1) }
+}
+
+fn main() {
+  system.private_file_modes()  // The saved wall gives away every hiding place.
+  options = cli.read<Options>("mosaic")
+  data: Path = options.data?.path() else "data"
+  with saved_state.Store = database.open_in(data) { database.upkeep().run(() => serve(options)) }
+}
