@@ -49,3 +49,18 @@ test "when three ask for one name at once, one gets it" {
     expect replies.count(reply => reply.contains("Welcome, ann.")) == 1
   })
 }
+
+// ## Walking
+
+test "a visitor walks inside the hall, and a mistyped line changes nothing" {
+  with_server(() => {
+    _ = enter("ann")
+    expect send("ann", "f 2").contains("at M11")
+    expect send("ann", "back 3") == "The hall isn't that big.\n> "
+    expect send("ann", "dance") == "I don't follow. Type help.\n> "
+    expect send("ann", "l").contains("at L11")
+    expect send("ann", "go a1").contains("at A1")
+    expect send("ann", "map").contains("\n 1 @ . . .")
+    expect write_bytes("ann", "quit\n", 1s).is_closed()
+  })
+}

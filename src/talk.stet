@@ -2,6 +2,11 @@
 import net
 import server/listener
 import ./door
+import ./hall
+import ./protocol
+import ./visit { Visit }
+
+const max_line_size = 256
 
 pub const options: listener.Options = listener.Options {
   idle_timeout: 30m,
@@ -10,7 +15,23 @@ pub const options: listener.Options = listener.Options {
   files_per_connection: 0,
 }
 
-pub fn handle_connection(edit connection: listener.Connection) { _ = door.admit(edit connection) }
+pub fn handle_connection(edit connection: listener.Connection) {
+  var visit = Visit(door.admit(edit connection) else return)
+  loop {
+    connection.send("> ")
+    connection.mark_idle()
+    line = connection.read_line(max_line_size).utf8_lossy()
+
+    // A slip of the fingers doesn't end a visit. The door has kept other protocols out.
+    {
+      command = protocol.parse(line)
+      connection.send(visit.run(command, hall.second_at(Clock.now())))
+      if command is :quit { return }
+    } catch protocol.Complaint(complaint) {
+      connection.send("{complaint.text}\n")
+    }
+  }
+}
 
 pub fn send_goodbye(socket: net.Conn, reason: listener.EndReason) {
   goodbye = match reason {

@@ -1,0 +1,32 @@
+// Draws the hall from above.
+import ./hall { Second, Spot }
+
+pub fn draw(you: Spot, second: Second) -> Text {
+  circuit = List.filled_by(hall.circuit_seconds, at => hall.attendant(at))
+  var plan = "           ========== the mosaic ===========\n  "
+  for across in 0..hall.paces_across { plan.add(" {hall.letter(across)}") }
+
+  for back in 0..hall.paces_back {
+    plan.add("\n{"{back + 1}".pad_start(2)}")
+    for across in 0..hall.paces_across {
+      spot = Spot { across, back }
+      plan.add(
+        if spot == you {
+          " @"
+        } else if spot == hall.attendant(second) {
+          " #"
+        } else if circuit.has(spot) {
+          " -"
+        } else {
+          " ."
+        }
+      )
+    }
+  }
+
+  plan.add("\n@ is you, at {you}. # is the attendant, at moment {second}.\n")
+  plan.add("The attendant passes C2 at moment 0, W2 at 20, W12 at 30 and C12 at 50.\n")
+  plan
+}
+
+expect [0, 20, 30, 50].map(second => "{hall.attendant(second)}") == ["C2", "W2", "W12", "C12"]
