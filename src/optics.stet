@@ -1,0 +1,100 @@
+// Where the tiles are, and when one glints. It's all in whole numbers, so that a saved picture
+// glints in just the same way on every machine.
+import ./hall { Spot }
+
+// The wall is a grid of cells, each of which is one character on a player's screen.
+pub const columns = 72
+pub const rows = 18
+pub const cell_count = columns * rows
+pub type Cell = Int where 0 <= it < cell_count  // In reading order.
+
+// A cell is 3 tiles wide and 6 high, so that many pictures can each have a dot in it.
+const cell_width = 3
+const cell_height = 6
+pub const tiles_per_cell = cell_width * cell_height
+pub type Slot = Int where 0 <= it < tiles_per_cell
+
+pub data Tile { cell: Cell, slot: Slot }
+
+// Lengths are in centimeters. The saved tilts depend on all of these.
+const tile_size = 4
+const wall_top = 672
+const pace = 50
+const first_row_distance = 300
+const eye_height = 160
+const flame_height = 120
+
+// A beam reaches an eye that's within 5 degrees of it. This is the square of that angle's cosine.
+const beam_per_10_000 = 9_924
+
+// The way that a tile faces: how far right and up, for each 1,000 out from the wall.
+pub type Slope = Int where -5_000 <= it <= 5_000
+pub data Tilt { right: Slope, up: Slope }
+const out = 1_000
+
+// Where a viewer stands, and where a candle burns.
+pub data Sight { eye: Spot, flame: Spot }
+
+data Vector { x: Int, y: Int, z: Int }
+
+fn dot(a: Vector, b: Vector) -> Int { a.x * b.x + a.y * b.y + a.z * b.z }
+
+// From the middle of a tile to a point above a spot.
+fn ray(tile: Tile, spot: Spot, height: Int) -> Vector {
+  tiles_from_left = tile.cell % columns * cell_width + tile.slot % cell_width
+  tiles_from_top = tile.cell / columns * cell_height + tile.slot / cell_width
+  tile_x = (tiles_from_left - columns * cell_width / 2) * tile_size + tile_size / 2
+  tile_y = wall_top - tiles_from_top * tile_size - tile_size / 2
+  Vector {
+    x: (spot.across - hall.paces_across / 2) * pace - tile_x,
+    y: height - tile_y,
+    z: first_row_distance + spot.back * pace,
+  }
+}
+
+// The way that light leaves a mirror that faces along `normal`. It's `dot(normal, normal)` times as
+// long as `to_flame`, which saves dividing.
+fn reflect(to_flame: Vector, normal: Vector) -> Vector {
+  // The law of reflection: at that scale, the two rays have one length and make the same angle with
+  // the mirror, and the normal lies midway between them.
+  spec scale = exact_dot(normal, normal)
+  claim exact_dot(result, result) == scale * scale * exact_dot(to_flame, to_flame)
+  claim exact_dot(result, normal) == scale * exact_dot(to_flame, normal)
+  claim (result.x + scale * to_flame.x) * normal.z == (result.z + scale * to_flame.z) * normal.x
+  claim (result.y + scale * to_flame.y) * normal.z == (result.z + scale * to_flame.z) * normal.y
+
+  along = 2 * dot(to_flame, normal)
+  square = dot(normal, normal)
+  Vector {
+    x: along * normal.x - square * to_flame.x,
+    y: along * normal.y - square * to_flame.y,
+    z: along * normal.z - square * to_flame.z,
+  }
+}
+
+spec fn exact_dot(a: Vector, b: Vector) -> Int { a.x * b.x + a.y * b.y + a.z * b.z }
+
+pub fn glints(tile: Tile, tilt: Tilt, sight: Sight) -> Bool {
+  normal = Vector { x: tilt.right, y: tilt.up, z: out }
+  to_flame = ray(tile, sight.flame, flame_height)
+  to_eye = ray(tile, sight.eye, eye_height)
+  if dot(to_flame, normal) <= 0 { return false }  // The flame is behind the tile.
+
+  toward_eye = i128(dot(reflect(to_flame, normal), to_eye))
+  scale = i128(dot(normal, normal))
+  lengths_squared = scale * scale * dot(to_flame, to_flame) * dot(to_eye, to_eye)
+  toward_eye > 0 and toward_eye * toward_eye * 10_000 >= lengths_squared * beam_per_10_000
+}
+
+// The tilt that faces midway between the flame and the eye.
+pub fn aim(tile: Tile, sight: Sight) -> Tilt {
+  to_flame = ray(tile, sight.flame, flame_height)
+  to_eye = ray(tile, sight.eye, eye_height)
+  flame_distance = dot(to_flame, to_flame).isqrt()
+  eye_distance = dot(to_eye, to_eye).isqrt()
+  depth = to_flame.z * eye_distance + to_eye.z * flame_distance
+  Tilt {
+    right: out * (to_flame.x * eye_distance + to_eye.x * flame_distance) / depth,
+    up: out * (to_flame.y * eye_distance + to_eye.y * flame_distance) / depth,
+  }
+}
