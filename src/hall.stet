@@ -1,6 +1,8 @@
 // The floor of the hall, and the attendant's circuit around it.
 must not panic
 
+import bytes { Bytes }
+
 pub const paces_across = 25
 pub const paces_back = 13
 pub const circuit_seconds = 60
@@ -11,6 +13,7 @@ pub type Back = Int where 0 <= it < paces_back
 // A place to stand. It's written as a letter from left to right, and then a row, counted back from
 // the mosaic: A1 to Y13.
 pub data Spot { across: Across, back: Back }
+pub Spot is Bytes
 
 // A moment of the circuit, which is the second hand of the clock.
 pub type Second = Int where 0 <= it < circuit_seconds

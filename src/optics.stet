@@ -75,6 +75,8 @@ fn reflect(to_flame: Vector, normal: Vector) -> Vector {
 spec fn exact_dot(a: Vector, b: Vector) -> Int { a.x * b.x + a.y * b.y + a.z * b.z }
 
 pub fn glints(tile: Tile, tilt: Tilt, sight: Sight) -> Bool {
+  claim never panics
+
   normal = Vector { x: tilt.right, y: tilt.up, z: out }
   to_flame = ray(tile, sight.flame, flame_height)
   to_eye = ray(tile, sight.eye, eye_height)

@@ -1,0 +1,101 @@
+// The tiles in one cell of the wall. Only this module can tilt one.
+import server/store
+import ./optics { Cell, Sight, Slot, Tile, Tilt }
+
+pub type Patch {
+  // Tiles are claimed in the order of their slots. The rest lie flat, and throw all light upward.
+  pub readonly tilts: List<Tilt> = [],
+  // The sights of the pictures that have a blank here.
+  pub readonly blanks: List<Sight> = [],
+} where tilts.size <= optics.tiles_per_cell
+
+pub Patch is store.Row
+pub Patch is Equal
+
+pub fn Patch.new() -> Patch { Patch {} }
+
+// How a patch can give a picture a dot.
+pub type Offer = share(Slot) | turn(Tilt)
+
+// A tile that's aimed a little off still glints, and may then miss someone else's blank.
+const nudges: List<(i8, i8)> = [
+  (0, 0),
+  (25, 0),
+  (-25, 0),
+  (0, 25),
+  (0, -25),
+  (25, 25),
+  (25, -25),
+  (-25, 25),
+  (-25, -25),
+]
+
+pub spec fn Patch.glints_at(self, cell: Cell, slot: Int, sight: Sight) -> Bool {
+  0 <= slot < @tilts.size and optics.glints(Tile { cell, slot }, @tilts[slot], sight)
+}
+
+pub spec fn Patch.shines(self, cell: Cell, sight: Sight) -> Bool {
+  any slot in 0..@tilts.size { @glints_at(cell, slot, sight) }
+}
+
+// Whether the pictures that were in `was` are unharmed: their tiles haven't turned, and their
+// blanks are still known and have no new glint.
+pub spec fn Patch.respects(self, was: Patch, cell: Cell) -> Bool {
+  was.tilts.size <= @tilts.size
+    and (every slot in 0..was.tilts.size { @tilts[slot] == was.tilts[slot] })
+    and every blank in was.blanks {
+      @blanks.has(blank)
+        and every slot in was.tilts.size..@tilts.size { not @glints_at(cell, slot, blank) }
+    }
+}
+
+pub fn Patch.glinting_slot(self, cell: Cell, sight: Sight) -> Slot? {
+  claim (result is not none) == @shines(cell, sight)
+  claim if result is some(slot) { @glints_at(cell, slot, sight) }
+
+  for slot, tilt in @tilts {
+    if optics.glints(Tile { cell, slot }, tilt, sight) { return slot }
+  }
+
+  none
+}
+
+pub fn Patch.offer(self, cell: Cell, sight: Sight) -> Offer? {
+  if @glinting_slot(cell, sight) is some(slot) { return :share(slot) }
+
+  tile = Tile { cell, slot: try Slot.of(@tilts.size) }
+  best = optics.aim(tile, sight)
+  for (right, up) in nudges {
+    tilt = Tilt { right: best.right + right, up: best.up + up }
+    if optics.glints(tile, tilt, sight)
+        and @blanks.all(blank => not optics.glints(tile, tilt, blank)) {
+      return :turn(tilt)
+    }
+  }
+
+  none
+}
+
+// Returns the tile that makes the dot, or none if there's no offer.
+pub fn Patch.add_dot(edit self, cell: Cell, sight: Sight) -> Slot? {
+  claim @respects(old self, cell) and @blanks == old @blanks
+  claim if result is some(slot) { @glints_at(cell, slot, sight) } else { self == old self }
+
+  // A tile whose angle agrees is always shared, and no other is spent.
+  claim if (old self).shines(cell, sight) { result is not none and self == old self }
+
+  match try @offer(cell, sight) {
+    :share(slot) => slot
+    :turn(tilt) => {
+      @tilts.push(tilt)
+      @tilts.size - 1
+    }
+  }
+}
+
+pub fn Patch.add_blank(edit self, sight: Sight) {
+  claim @tilts == old @tilts and @blanks.has(sight)
+  claim every blank in old @blanks { @blanks.has(blank) }
+
+  if not @blanks.has(sight) { @blanks.push(sight) }
+}
