@@ -41,6 +41,8 @@ fn dot(a: Vector, b: Vector) -> Int { a.x * b.x + a.y * b.y + a.z * b.z }
 
 // From the middle of a tile to a point above a spot.
 fn ray(tile: Tile, spot: Spot, height: Int) -> Vector {
+  claim as_arrow(result) == toward(tile.cell, tile.slot, spot, height)
+
   tiles_from_left = tile.cell % columns * cell_width + tile.slot % cell_width
   tiles_from_top = tile.cell / columns * cell_height + tile.slot / cell_width
   tile_x = (tiles_from_left - columns * cell_width / 2) * tile_size + tile_size / 2
@@ -55,13 +57,7 @@ fn ray(tile: Tile, spot: Spot, height: Int) -> Vector {
 // The way that light leaves a mirror that faces along `normal`. It's `dot(normal, normal)` times as
 // long as `to_flame`, which saves dividing.
 fn reflect(to_flame: Vector, normal: Vector) -> Vector {
-  // The law of reflection: at that scale, the two rays have one length and make the same angle with
-  // the mirror, and the normal lies midway between them.
-  spec scale = exact_dot(normal, normal)
-  claim exact_dot(result, result) == scale * scale * exact_dot(to_flame, to_flame)
-  claim exact_dot(result, normal) == scale * exact_dot(to_flame, normal)
-  claim (result.x + scale * to_flame.x) * normal.z == (result.z + scale * to_flame.z) * normal.x
-  claim (result.y + scale * to_flame.y) * normal.z == (result.z + scale * to_flame.z) * normal.y
+  claim as_arrow(result) == mirrored(as_arrow(to_flame), as_arrow(normal))
 
   along = 2 * dot(to_flame, normal)
   square = dot(normal, normal)
@@ -72,9 +68,8 @@ fn reflect(to_flame: Vector, normal: Vector) -> Vector {
   }
 }
 
-spec fn exact_dot(a: Vector, b: Vector) -> Int { a.x * b.x + a.y * b.y + a.z * b.z }
-
 pub fn glints(tile: Tile, tilt: Tilt, sight: Sight) -> Bool {
+  claim result == reflects(tile.cell, tile.slot, tilt, sight)
   claim never panics
 
   normal = Vector { x: tilt.right, y: tilt.up, z: out }
@@ -82,9 +77,10 @@ pub fn glints(tile: Tile, tilt: Tilt, sight: Sight) -> Bool {
   to_eye = ray(tile, sight.eye, eye_height)
   if dot(to_flame, normal) <= 0 { return false }  // The flame is behind the tile.
 
-  toward_eye = i128(dot(reflect(to_flame, normal), to_eye))
-  scale = i128(dot(normal, normal))
-  lengths_squared = scale * scale * dot(to_flame, to_flame) * dot(to_eye, to_eye)
+  beam = reflect(to_flame, normal)
+  toward_eye = i128(dot(beam, to_eye))
+  beam_squared = i128(beam.x) * beam.x + i128(beam.y) * beam.y + i128(beam.z) * beam.z
+  lengths_squared = beam_squared * dot(to_eye, to_eye)
   toward_eye > 0 and toward_eye * toward_eye * 10_000 >= lengths_squared * beam_per_10_000
 }
 
@@ -99,4 +95,48 @@ pub fn aim(tile: Tile, sight: Sight) -> Tilt {
     right: out * (to_flame.x * eye_distance + to_eye.x * flame_distance) / depth,
     up: out * (to_flame.y * eye_distance + to_eye.y * flame_distance) / depth,
   }
+}
+
+// ## What a glint is, for claims
+
+spec data Arrow { x: Int, y: Int, z: Int }
+
+spec fn as_arrow(vector: Vector) -> Arrow { Arrow { x: vector.x, y: vector.y, z: vector.z } }
+
+spec fn inner(a: Arrow, b: Arrow) -> Int { a.x * b.x + a.y * b.y + a.z * b.z }
+
+spec fn toward(cell: Int, slot: Int, spot: Spot, height: Int) -> Arrow {
+  Arrow {
+    x: (-600 + 50 * spot.across) - (-430 + 12 * (cell % 72) + 4 * (slot % 3)),
+    y: height - (670 - 24 * (cell / 72) - 4 * (slot / 3)),
+    z: 300 + 50 * spot.back,
+  }
+}
+
+spec fn mirrored(flame: Arrow, face: Arrow) -> Arrow {
+  // The law of reflection: apart from a scale, the two rays have one length and make the same angle
+  // with the mirror, and the mirror faces midway between them.
+  spec scale = inner(face, face)
+  claim inner(result, result) == scale * scale * inner(flame, flame)
+  claim inner(result, face) == scale * inner(flame, face)
+  claim (result.x + scale * flame.x) * face.z == (result.z + scale * flame.z) * face.x
+  claim (result.y + scale * flame.y) * face.z == (result.z + scale * flame.z) * face.y
+
+  Arrow {
+    x: 2 * inner(flame, face) * face.x - inner(face, face) * flame.x,
+    y: 2 * inner(flame, face) * face.y - inner(face, face) * flame.y,
+    z: 2 * inner(flame, face) * face.z - inner(face, face) * flame.z,
+  }
+}
+
+// The flame is in front of the tile, and its reflection passes within 5 degrees of the eye.
+pub spec fn reflects(cell: Int, slot: Int, tilt: Tilt, sight: Sight) -> Bool {
+  opaque
+  face = Arrow { x: tilt.right, y: tilt.up, z: 1_000 }
+  flame = toward(cell, slot, sight.flame, 120)
+  eye = toward(cell, slot, sight.eye, 160)
+  beam = mirrored(flame, face)
+  inner(flame, face) > 0
+    and inner(beam, eye) > 0
+    and inner(beam, eye) * inner(beam, eye) * 10_000 >= inner(beam, beam) * inner(eye, eye) * 9_924
 }

@@ -1,14 +1,14 @@
 // A plain model in meters and degrees, which shares nothing with the code.
-type Arrow = [F64; 3]
+type Direction = [F64; 3]
 
-fn inner(a: Arrow, b: Arrow) -> F64 { a[0] * b[0] + a[1] * b[1] + a[2] * b[2] }
+fn product(a: Direction, b: Direction) -> F64 { a[0] * b[0] + a[1] * b[1] + a[2] * b[2] }
 
-fn unit(a: Arrow) -> Arrow {
-  length = inner(a, a).sqrt()
+fn unit(a: Direction) -> Direction {
+  length = product(a, a).sqrt()
   [a[0] / length, a[1] / length, a[2] / length]
 }
 
-fn direction(tile: Tile, spot: Spot, height: F64) -> Arrow {
+fn direction(tile: Tile, spot: Spot, height: F64) -> Direction {
   x = -4.30 + 0.12 * F64(tile.cell % 72) + 0.04 * F64(tile.slot % 3)
   y = 6.70 - 0.24 * F64(tile.cell / 72) - 0.04 * F64(tile.slot / 3)
   unit([-6.0 + 0.5 * F64(spot.across) - x, height - y, 3.0 + 0.5 * F64(spot.back)])
@@ -18,9 +18,9 @@ fn direction(tile: Tile, spot: Spot, height: F64) -> Arrow {
 fn degrees_missed(tile: Tile, tilt: Tilt, sight: Sight) -> F64 {
   face = unit([F64(tilt.right), F64(tilt.up), 1000.0])
   eye = direction(tile, sight.eye, 1.6)
-  twice = 2.0 * inner(eye, face)
+  twice = 2.0 * product(eye, face)
   bounced = [twice * face[0] - eye[0], twice * face[1] - eye[1], twice * face[2] - eye[2]]
-  inner(bounced, direction(tile, sight.flame, 1.2)).clamp(-1.0, 1.0).acos().to_degrees()
+  product(bounced, direction(tile, sight.flame, 1.2)).clamp(-1.0, 1.0).acos().to_degrees()
 }
 
 fn expect_model(tile: Tile, tilt: Tilt, sight: Sight) {

@@ -31,22 +31,30 @@ const nudges: List<(i8, i8)> = [
 ]
 
 pub spec fn Patch.glints_at(self, cell: Cell, slot: Int, sight: Sight) -> Bool {
-  0 <= slot < @tilts.size and optics.glints(Tile { cell, slot }, @tilts[slot], sight)
+  0 <= slot < @tilts.size and optics.reflects(cell, slot, @tilts[slot], sight)
 }
 
 pub spec fn Patch.shines(self, cell: Cell, sight: Sight) -> Bool {
   any slot in 0..@tilts.size { @glints_at(cell, slot, sight) }
 }
 
-// Whether the pictures that were in `was` are unharmed: their tiles haven't turned, and their
-// blanks are still known and have no new glint.
+// Whether the pictures that were in `was` are unharmed: their tiles haven't turned, their dots
+// still glint, and their blanks are still known and look as they did.
 pub spec fn Patch.respects(self, was: Patch, cell: Cell) -> Bool {
+  opaque
   was.tilts.size <= @tilts.size
     and (every slot in 0..was.tilts.size { @tilts[slot] == was.tilts[slot] })
+    and (every sight: Sight {
+      if was.shines(cell, sight) { @shines(cell, sight) }
+    })
     and every blank in was.blanks {
-      @blanks.has(blank)
-        and every slot in was.tilts.size..@tilts.size { not @glints_at(cell, slot, blank) }
+      @blanks.has(blank) and @shines(cell, blank) == was.shines(cell, blank)
     }
+}
+
+pub proof fn respect_carries_over(first: Patch, second: Patch, third: Patch, cell: Cell) {
+  require second.respects(first, cell), third.respects(second, cell)
+  claim third.respects(first, cell)
 }
 
 pub fn Patch.glinting_slot(self, cell: Cell, sight: Sight) -> Slot? {
@@ -61,6 +69,14 @@ pub fn Patch.glinting_slot(self, cell: Cell, sight: Sight) -> Slot? {
 }
 
 pub fn Patch.offer(self, cell: Cell, sight: Sight) -> Offer? {
+  claim (result is some(:share(_))) == @shines(cell, sight)
+  claim if result is some(:share(slot)) { @glints_at(cell, slot, sight) }
+  claim if result is some(:turn(tilt)) {
+    @tilts.size < optics.tiles_per_cell
+      and optics.reflects(cell, @tilts.size, tilt, sight)
+      and every blank in @blanks { not optics.reflects(cell, @tilts.size, tilt, blank) }
+  }
+
   if @glinting_slot(cell, sight) is some(slot) { return :share(slot) }
 
   tile = Tile { cell, slot: try Slot.of(@tilts.size) }
@@ -79,7 +95,11 @@ pub fn Patch.offer(self, cell: Cell, sight: Sight) -> Offer? {
 // Returns the tile that makes the dot, or none if there's no offer.
 pub fn Patch.add_dot(edit self, cell: Cell, sight: Sight) -> Slot? {
   claim @respects(old self, cell) and @blanks == old @blanks
-  claim if result is some(slot) { @glints_at(cell, slot, sight) } else { self == old self }
+  claim if result is some(slot) {
+    @glints_at(cell, slot, sight) and @shines(cell, sight)
+  } else {
+    self == old self
+  }
 
   // A tile whose angle agrees is always shared, and no other is spent.
   claim if (old self).shines(cell, sight) { result is not none and self == old self }
@@ -95,7 +115,7 @@ pub fn Patch.add_dot(edit self, cell: Cell, sight: Sight) -> Slot? {
 
 pub fn Patch.add_blank(edit self, sight: Sight) {
   claim @tilts == old @tilts and @blanks.has(sight)
-  claim every blank in old @blanks { @blanks.has(blank) }
+  claim every cell: Cell { @respects(old self, cell) }
 
   if not @blanks.has(sight) { @blanks.push(sight) }
 }

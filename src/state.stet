@@ -2,12 +2,24 @@
 import server/saved_state
 import server/store
 import ./guests { GuestBook }
+import ./wall { Wall }
 
-pub data State { guest_book: GuestBook = GuestBook() }
+pub data State { guest_book: GuestBook = GuestBook(), wall: Wall = Wall() }
 pub State is store.Tables
 
 pub const database = saved_state.Database<State>.new()
 
 pub State is saved_state.Stored {
-  fn rules(_before: State, _after: State, edit _tx: saved_state.Tx) {}
+  // This runs after every change, and nothing is saved if a rule is broken.
+  fn rules(before: State, after: State, edit tx: saved_state.Tx) {
+    tiles_stay = after.wall.patches.all_changes(before.wall.patches, (_, was, now) => {
+      earlier = was else return true
+      now is some(later) and later.tilts.first_items(earlier.tilts.size) == earlier.tilts
+    })
+
+    tx.guard_rule("a claimed tile is never turned", tiles_stay)
+
+    pictures_stay = after.wall.pictures.all_old_rows(before.wall.pictures, _ => false)
+    tx.guard_rule("a picture is never changed or taken down", pictures_stay)
+  }
 }
