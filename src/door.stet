@@ -1,5 +1,4 @@
 // The start of a connection, where a player takes a new name or shows the key to an old one.
-import codec
 import server/listener
 import server/rate
 import server/rules
@@ -45,7 +44,7 @@ fn sign(edit connection: listener.Connection, name: Name) -> Name? {
     return turn_away(edit connection, "Your address has signed too many names today.")
   }
 
-  key = codec.hex(Random.bytes(16))
+  key = guests.new_key()
   is_new = database.change(
     rules.no_caller(),
     (state, _) => state.guest_book.sign(name, key),

@@ -1,4 +1,5 @@
 // The guest book. A name belongs to whoever holds the key that was given out with it.
+import codec
 import sha256
 import server/store
 
@@ -6,6 +7,8 @@ const max_guests = 100_000
 const name_bytes = ascii_set_where(c => c is 'a'..='z' | '0'..='9' | '-' | '_')
 
 pub type Name = Text where 1 <= it.size <= 16 and it.bytes.all(byte => name_bytes.has(byte))
+
+pub fn new_key() -> Text { codec.hex(Random.bytes(16)) }
 
 data Guest { key_hash: [u8; 32] }
 

@@ -6,7 +6,9 @@ import net
 import system
 import tasks
 import server/listener
+import server/rules
 import server/saved_state
+import ./guests
 import ./state { database }
 import ./talk
 
@@ -32,5 +34,12 @@ fn main() {
   system.private_file_modes()  // The saved wall gives away every hiding place.
   options = cli.read<Options>("mosaic")
   data: Path = options.data?.path() else "data"
-  with saved_state.Store = database.open_in(data) { database.upkeep().run(() => serve(options)) }
+  with saved_state.Store = database.open_in(data) {
+    if database.state().wall.pictures.size() == 0 {
+      key = guests.new_key()  // Nobody is told it, so nobody can sign as the founder.
+      database.change(rules.no_caller(), (state, _) => state.found_hall(key))
+    }
+
+    database.upkeep().run(() => serve(options))
+  }
 }

@@ -64,3 +64,17 @@ test "a visitor walks inside the hall, and a mistyped line changes nothing" {
     expect write_bytes("ann", "quit\n", 1s).is_closed()
   })
 }
+
+// ## Looking
+
+test "the first picture shows from the entrance, while the visitor's candle burns there" {
+  with_server(() => {
+    saucer = " *********** "
+    expect send("ann", "ann").contains(saucer)
+    expect not send("ann", "snuff").contains("*")
+    expect send("ann", "drop").contains(saucer)
+    expect not send("ann", "go A1").contains(saucer)
+    expect send("ann", "go M13").contains(saucer)
+    expect send("bo", "the-founder").contains("That name is taken.")
+  })
+}

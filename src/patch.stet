@@ -57,15 +57,15 @@ pub proof fn respect_carries_over(first: Patch, second: Patch, third: Patch, cel
   claim third.respects(first, cell)
 }
 
-pub fn Patch.glinting_slot(self, cell: Cell, sight: Sight) -> Slot? {
-  claim (result is not none) == @shines(cell, sight)
-  claim if result is some(slot) { @glints_at(cell, slot, sight) }
+pub fn Patch.glinting_slots(self, cell: Cell, sight: Sight) -> List<Slot> {
+  claim every slot: Slot { result.has(slot) == @glints_at(cell, slot, sight) }
 
+  var slots = List<Slot>()
   for slot, tilt in @tilts {
-    if optics.glints(Tile { cell, slot }, tilt, sight) { return slot }
+    if optics.glints(Tile { cell, slot }, tilt, sight) { slots.push(slot) }
   }
 
-  none
+  slots
 }
 
 pub fn Patch.offer(self, cell: Cell, sight: Sight) -> Offer? {
@@ -77,7 +77,7 @@ pub fn Patch.offer(self, cell: Cell, sight: Sight) -> Offer? {
       and every blank in @blanks { not optics.reflects(cell, @tilts.size, tilt, blank) }
   }
 
-  if @glinting_slot(cell, sight) is some(slot) { return :share(slot) }
+  if @glinting_slots(cell, sight).first() is some(slot) { return :share(slot) }
 
   tile = Tile { cell, slot: try Slot.of(@tilts.size) }
   best = optics.aim(tile, sight)

@@ -43,5 +43,5 @@ test "a dot is aimed off to miss a blank, and refused if it can't be" {
   tile = Tile { cell: middle, slot: 0 }
   expect optics.glints(tile, optics.aim(tile, nearby), sight("M7", "M7"))
   expect patch.add_dot(middle, nearby) == 0
-  expect patch.glinting_slot(middle, sight("M7", "M7")) is none
+  expect patch.glinting_slots(middle, sight("M7", "M7")).is_empty()
 }

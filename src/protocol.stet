@@ -1,14 +1,16 @@
 // What a player can type.
 import ./hall { Heading, Spot }
 
-pub type Command = help | quit | map | walk(Heading, u8) | go(Spot)
+pub type Command = help | quit | map | look | walk(Heading, u8) | go(Spot) | carry | drop | snuff
 
 // Why a line wasn't carried out, in words for the player.
 pub data Complaint { text: Text }
 
 pub const help = """
+  look (or just Enter)                 see the wall: # by the attendant's flame, * by yours
   left, right, forward, back [PACES]   walk (or l, r, f, b)
   go SPOT                              walk to a spot, from A1 to Y13
+  drop, snuff, carry                   leave your candle here, put it out, or carry it lit
   map                                  see the floor, and the attendant's circuit
   help, quit
 
@@ -20,6 +22,10 @@ pub fn parse(line: Str) -> Command {
     ["help" | "?"] => :help
     ["quit"] => :quit
     ["map"] => :map
+    [] | ["look"] => :look
+    ["carry"] => :carry
+    ["drop"] => :drop
+    ["snuff"] => :snuff
     ["go", spot] => :go(parse_spot(spot))
     [word] if parse_heading(word) is some(heading) => :walk(heading, 1)
     [word, paces] if parse_heading(word) is some(heading) => {

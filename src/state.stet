@@ -1,6 +1,7 @@
 // The stored data, and the rules that every change to it has to follow.
 import server/saved_state
 import server/store
+import ./founders
 import ./guests { GuestBook }
 import ./wall { Wall }
 
@@ -21,5 +22,13 @@ pub State is saved_state.Stored {
 
     pictures_stay = after.wall.pictures.all_old_rows(before.wall.pictures, _ => false)
     tx.guard_rule("a picture is never changed or taken down", pictures_stay)
+  }
+}
+
+// Hangs the first pictures on an empty wall.
+pub fn State.found_hall(edit self, founder_key: Str) {
+  _ = @guest_book.sign(founders.artist, founder_key)
+  for design in founders.designs() {
+    _ = @wall.hang(design) catch refusal { panic("{design.title} was refused: {refusal}") }
   }
 }

@@ -2,7 +2,6 @@
 import net
 import server/listener
 import ./door
-import ./hall
 import ./protocol
 import ./visit { Visit }
 
@@ -17,6 +16,7 @@ pub const options: listener.Options = listener.Options {
 
 pub fn handle_connection(edit connection: listener.Connection) {
   var visit = Visit(door.admit(edit connection) else return)
+  connection.send("{visit.look()}Pictures are hidden in the gold. Type help.\n")
   loop {
     connection.send("> ")
     connection.mark_idle()
@@ -25,7 +25,7 @@ pub fn handle_connection(edit connection: listener.Connection) {
     // A slip of the fingers doesn't end a visit. The door has kept other protocols out.
     {
       command = protocol.parse(line)
-      connection.send(visit.run(command, hall.second_at(Clock.now())))
+      connection.send(visit.run(command))
       if command is :quit { return }
     } catch protocol.Complaint(complaint) {
       connection.send("{complaint.text}\n")

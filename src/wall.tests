@@ -6,7 +6,7 @@ fn claimed_tiles(mosaic: Wall) -> Int { mosaic.patches.all().values().sum(it => 
 fn appearance(mosaic: Wall, of: Design) -> List<Bool> {
   List.filled_by(of.frame.drawing.ink.size, at => {
     cell = of.frame.cell(at)
-    mosaic.patch(cell).glinting_slot(cell, of.vantage.sight()) is not none
+    not mosaic.patch(cell).glinting_slots(cell, of.vantage.sight()).is_empty()
   })
 }
 
