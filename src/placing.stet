@@ -1,0 +1,67 @@
+// Proposes where on the wall a drawing should go, and foresees how it would look. `Wall.hang` has
+// the last word.
+import ./drawing { Drawing, Frame }
+import ./hall
+import ./optics { Sight }
+import ./wall { Vantage, Wall }
+
+// What would become of one character of a drawing.
+pub table Outcome | mark: Str {
+  fresh           | "#"  // A dot on a tile of its own.
+  shared          | "="  // A dot on an earlier picture's tile.
+  lacking         | "X"  // A dot that can't get a tile.
+  dark            | "."
+  stray           | "?"  // A blank where an earlier picture's tile glints.
+}
+
+pub data Proposal { frame: Frame, outcomes: List<Outcome> }
+
+pub fn Proposal.count(self, outcome: Outcome) -> Int { @outcomes.count(each => each == outcome) }
+
+pub fn Proposal.draw(self) -> Text {
+  rows = @outcomes.chunks(@frame.drawing.width).map(row => row.map(each => each.mark).join(""))
+  rows.join("\n") + "\n"
+}
+
+// What a dot would become in each cell of the wall.
+fn survey(mosaic: Wall, sight: Sight) -> List<Outcome> {
+  List.filled_by(optics.cell_count, cell => match mosaic.patch(cell).offer(cell, sight) {
+    some(:turn(_)) => Outcome.fresh
+    some(:share(_)) => Outcome.shared
+    none => Outcome.lacking
+  })
+}
+
+fn foresee(surveyed: [Outcome], frame: Frame) -> Proposal {
+  outcomes = List.filled_by(frame.drawing.ink.size, at => {
+    as_dot = surveyed[frame.cell(at)]
+    if frame.drawing.ink[at] { as_dot } else if as_dot is :shared { :stray } else { :dark }
+  })
+
+  Proposal { frame, outcomes }
+}
+
+pub fn at(mosaic: Wall, frame: Frame, vantage: Vantage) -> Proposal {
+  foresee(survey(mosaic, vantage.sight()), frame)
+}
+
+// Tries every place. The best lacks the fewest tiles, and then has the fewest strays. Among those,
+// the wall is read as a map of the floor, which spreads the pictures out.
+pub fn anywhere(mosaic: Wall, sketch: Drawing, vantage: Vantage) -> Proposal {
+  surveyed = survey(mosaic, vantage.sight())
+  (last_left, last_top) = (optics.columns - sketch.width, optics.rows - sketch.height)
+  home_left = last_left * vantage.spot.across / (hall.paces_across - 1)
+  home_top = last_top * vantage.spot.back / (hall.paces_back - 1)
+
+  var ranks = List<(Int, Int, Int, Int, Int)>()
+  for top in 0..=last_top {
+    for left in 0..=last_left {
+      trial = foresee(surveyed, sketch.framed_at(left, top) else panic("it's on the wall"))
+      distance = (left - home_left).abs() + 2 * (top - home_top).abs()  // Cells are twice as tall.
+      ranks.push((trial.count(:lacking), trial.count(:stray), distance, left, top))
+    }
+  }
+
+  (_, _, _, left, top) = ranks.min() else panic("the wall is larger than any drawing")
+  foresee(surveyed, sketch.framed_at(left, top) else panic("it's on the wall"))
+}

@@ -1,0 +1,42 @@
+import ./samples { design }
+
+test "a proposal marks what's fresh, shared, lacking, dark and stray" {
+  var mosaic = Wall()
+  _ = mosaic.hang(design("#.#", "K7", 12))
+  next = design("##.#.", "K7", 12)
+  expect at(mosaic, next.frame, next.vantage).draw() == "=X?#.\n"
+}
+
+test "a drawing is moved clear of an earlier picture that has the same vantage" {
+  var mosaic = Wall()
+  first = design("#.#/.#.", "A1", 12, left: 0, top: 0)
+  expect anywhere(mosaic, first.frame.drawing, first.vantage).frame == first.frame
+  _ = mosaic.hang(first)
+
+  moved = anywhere(mosaic, design("##/..", "A1", 12).frame.drawing, first.vantage)
+  expect moved.draw() == "=#\n..\n" and moved.frame.left == 2
+}
+
+type Few = Int where 0 <= it < 4
+data Attempt { ink: [Bool; 5], left: Few, across: Few, second: Few }
+
+test "a proposal foresees just what hanging does" (attempts: [Attempt; 6]) {
+  var mosaic = Wall()
+  for attempt in attempts {
+    row = attempt.ink.map(is_dot => if is_dot { "#" } else { "." }).join("")
+    next = design("{row}#", "{hall.letter(attempt.across)}5", attempt.second, left: attempt.left)
+    proposal = at(mosaic, next.frame, next.vantage)
+    before = copy mosaic
+    _ = mosaic.hang(next) catch _ {
+      expect proposal.count(:lacking) > 0
+      continue
+    }
+
+    for index, outcome in proposal.outcomes {
+      cell = next.frame.cell(index)
+      is_lit = not mosaic.patch(cell).glinting_slots(cell, next.vantage.sight()).is_empty()
+      expect outcome is not :lacking and is_lit == (outcome is not :dark)
+      expect (mosaic.patch(cell).tilts.size > before.patch(cell).tilts.size) == (outcome is :fresh)
+    }
+  }
+}
