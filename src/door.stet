@@ -3,9 +3,9 @@ import server/listener
 import server/rate
 import server/rules
 import ./guests { Name }
+import ./protocol
 import ./state { database }
 
-const max_line_size = 256
 const new_names = rate.Rate { name: "new names", n: 500, per: 24h }
 
 const greeting = """
@@ -19,7 +19,7 @@ pub fn admit(edit connection: listener.Connection) -> Name? {
   connection.send(greeting)
   loop {
     connection.mark_idle()
-    line = connection.read_line(max_line_size).utf8_lossy().lower_ascii()
+    line = connection.read_line(protocol.max_line_size).utf8_lossy().lower_ascii()
     match line.words().list() {
       [] => {}
       [word] if Name.of(word) is some(name) => {

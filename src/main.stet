@@ -1,4 +1,4 @@
-// mosaic --listen HOST:PORT [--data DIR]
+// mosaic --listen HOST:PORT [--data DIR] [--pictures-per-day N]
 //
 // Mosaic by Candlelight: a wall of tilted gold tiles, for a line-by-line client such as netcat.
 import cli
@@ -12,9 +12,12 @@ import ./guests
 import ./state { database }
 import ./talk
 
+type PictureCount = Int where 1 <= it <= 1_000_000
+
 data Options is cli.Cli {
-  listen: net.Address,  // where players connect
-  data: cli.File?,      // the folder that holds the wall (data by default)
+  listen: net.Address,                  // where players connect
+  data: cli.File?,                      // the folder that holds the wall (data by default)
+  pictures_per_day: PictureCount = 50,  // how many pictures one address may hang
 }
 
 fn serve(options: Options) {
@@ -24,7 +27,7 @@ fn serve(options: Options) {
     address.port,
     talk.options,
     port => Console.line("listening on {address.line_with_port(port)}"),
-    connection => talk.handle_connection(edit connection),
+    connection => talk.handle_connection(edit connection, options.pictures_per_day),
     talk.send_goodbye,
   )
   if not has_listened { tasks.quit(1) }

@@ -1,11 +1,11 @@
 // These tests run the real main on a simulated network, disk and clock.
 import tasks
-import server/scenarios { power_loss, start, write_bytes }
+import server/scenarios { power_loss, set_disk_fault, start, write_bytes }
 
 with scenarios
 
 fn with_server(scenario: fn()) {
-  scenarios.run(main, settings: ["--listen", "127.0.0.1:8090"], scenario)
+  scenarios.run(main, settings: ["--listen", "127.0.0.1:8090", "--pictures-per-day", "3"], scenario)
 }
 
 // Sends a line on the named connection, which stays open, and returns the reply.
@@ -76,5 +76,110 @@ test "the first picture shows from the entrance, while the visitor's candle burn
     expect not send("ann", "go A1").contains(saucer)
     expect send("ann", "go M13").contains(saucer)
     expect send("bo", "the-founder").contains("That name is taken.")
+  })
+}
+
+// ## Hanging
+
+// The drawing's rows are separated by slashes.
+fn draw(name: Str, rows: Str) {
+  expect send(name, "draw Work of {name}\n{rows.replace("/", "\n")}\nend").contains("Now choose")
+}
+
+// What glints in the wall's top left corner by a candle at M2, where the attendant is at moment 10.
+fn corner_from(name: Str, spot: Str) -> Text {
+  for line in ["go M2", "drop"] { _ = send(name, line) }
+  rows =
+    send(name, "go {spot}").lines()[1..3].map(row => row[1..5].replace("#", "*").replace(".", " "))
+  rows.join("/")
+}
+
+test "a preview changes nothing, and the command that it offers hangs the drawing" {
+  with_server(() => {
+    _ = enter("ann")
+    draw("ann", "#.#/.#")
+    expect send("ann", "preview a1 10").ends_with("To hang it for good: hang A1 10 1 1\n> ")
+    expect corner_from("ann", "A1") == "    /    "
+    expect send("ann", "hang A1 10 71 1").contains("stick out")
+    expect send("ann", "hang A1 10 1 1")
+      .contains("Hung as picture 7, to be seen from A1 at moment 10.")
+    expect corner_from("ann", "A1") == "* * / *  "
+    expect send("ann", "hang A1 10").contains("You have no drawing.")
+  })
+}
+
+test "a bad drawing is read to its end, and isn't replaced by an earlier one" {
+  with_server(() => {
+    _ = enter("ann")
+    draw("ann", "#")
+    bad = each("draw Bad\nquit", "draw\n#", "draw Tall{"\n#".repeat(500)}")
+    expect send("ann", "{bad}\nend\nhang A1 0")
+      .ends_with("You have no drawing. Type: draw TITLE\n> ")
+  })
+}
+
+test "a refused drawing leaves the wall alone, costs no quota and can be tried again" {
+  with_server(() => {
+    _ = enter("ann")
+    draw("ann", "#.#")
+    _ = send("ann", "hang H7 10 1 1")
+    draw("ann", "####/####")
+    for _ in 0..4 {
+      expect send("ann", "hang H7 10 1 1")
+        .starts_with("=X=#\n####\n5 fresh (#), 2 shared (=), 1 without")
+    }
+
+    expect corner_from("ann", "H7") == "* * /    "
+    expect send("ann", "hang H7 10").contains("Hung as picture 8")
+  })
+}
+
+test "an address can only hang its share of pictures, under any name" {
+  with_server(() => {
+    for name in ["a", "b", "c", "d"] {
+      _ = enter(name)
+      draw(name, "#")
+      expect send(name, "hang A1 0").contains(if name == "d" { "its share" } else { "Hung" })
+    }
+  })
+}
+
+test "when two artists want the same cells at once, one is hung whole and the other not at all" {
+  with_server(() => {
+    for (name, rows) in [("ann", "##../##.."), ("bo", ".###/.###")] {
+      _ = enter(name)
+      draw(name, rows)
+    }
+
+    replies =
+      simulate(only: [], () => tasks.map(["ann", "bo"], name => send(name, "hang H7 10 1 1")))
+    winner = replies.find_where(reply => reply.contains("Hung")) else panic("neither was hung")
+    expect replies[1 - winner].contains("Refused: too few tiles.")
+    expect corner_from("ann", "H7") == ["**  /**  ", " ***/ ***"][winner]
+  })
+}
+
+test "a picture that can't be saved isn't shown" {
+  with_server(() => {
+    _ = enter("ann")
+    draw("ann", "####")
+    set_disk_fault(:full)
+    expect send("ann", "hang H7 10 1 1").contains("couldn't be saved")
+    expect corner_from("ann", "H7") == "    /    "
+    set_disk_fault(:ok)
+    expect send("ann", "hang H7 10 1 1").contains("Hung")
+  })
+}
+
+test "whatever fails, a picture is there whole or not at all, and a confirmed one is kept" {
+  with_server(() => {
+    _ = enter("ann")
+    draw("ann", "#.##/.##.")
+    reply = simulate(() => send("ann", "hang H7 10 1 1"))
+
+    _ = enter("bo")
+    seen = corner_from("bo", "H7")
+    if reply.contains("untouched") { expect seen == "    /    " }
+    expect seen == "* **/ ** " or (seen == "    /    " and not reply.contains("Hung"))
   })
 }

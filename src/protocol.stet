@@ -1,7 +1,26 @@
 // What a player can type.
-import ./hall { Heading, Spot }
+import ./hall { Heading, Second, Spot }
+import ./optics
+import ./wall { Title, Vantage }
 
-pub type Command = help | quit | map | look | walk(Heading, u8) | go(Spot) | carry | drop | snuff
+pub const max_line_size = 256
+
+pub type Command =
+  | help
+  | quit
+  | map
+  | look
+  | walk(Heading, u8)
+  | go(Spot)
+  | carry
+  | drop
+  | snuff
+  | draw(Text)
+  | preview(Placement)
+  | hang(Placement)
+
+// `corner` is the drawing's left and top, from 0. Without one, the server chooses.
+pub data Placement { vantage: Vantage, corner: (Int, Int)? }
 
 // Why a line wasn't carried out, in words for the player.
 pub data Complaint { text: Text }
@@ -12,13 +31,17 @@ pub const help = """
   go SPOT                              walk to a spot, from A1 to Y13
   drop, snuff, carry                   leave your candle here, put it out, or carry it lit
   map                                  see the floor, and the attendant's circuit
+  draw TITLE                           type a drawing in # and . and finish with: end
+  preview SPOT MOMENT [COLUMN ROW]     try your drawing, as seen from that spot at that moment
+  hang SPOT MOMENT [COLUMN ROW]        set it in the wall for good
   help, quit
 
   """
 
 pub fn parse(line: Str) -> Command {
   lowered = line.lower_ascii()
-  match lowered.words().list() {
+  words = lowered.words().list()
+  match words {
     ["help" | "?"] => :help
     ["quit"] => :quit
     ["map"] => :map
@@ -27,6 +50,9 @@ pub fn parse(line: Str) -> Command {
     ["drop"] => :drop
     ["snuff"] => :snuff
     ["go", spot] => :go(parse_spot(spot))
+    ["draw", ..] => :draw(line.trim()["draw".size..].trim())
+    ["preview", ..] => :preview(parse_placement(words[1..]))
+    ["hang", ..] => :hang(parse_placement(words[1..]))
     [word] if parse_heading(word) is some(heading) => :walk(heading, 1)
     [word, paces] if parse_heading(word) is some(heading) => {
       :walk(heading, u8(parse_number(paces, "A number of paces", 1, hall.paces_across - 1)))
@@ -34,6 +60,28 @@ pub fn parse(line: Str) -> Command {
     else => fail Complaint { text: "I don't follow. Type help." }
   }
 }
+
+pub fn parse_title(text: Str) -> Title {
+  Title.of(text) else fail Complaint { text: "A title is 1 to 40 plain ASCII characters." }
+}
+
+fn parse_placement(words: [Str]) -> Placement {
+  corner: (Int, Int)? = match words {
+    [_, _] => none
+    [_, _, column, row] => (
+      parse_number(column, "A column", 1, optics.columns) - 1,
+      parse_number(row, "A row", 1, optics.rows) - 1,
+    )
+    else => fail Complaint { text: "Give a spot and a moment, such as M7 15." }
+  }
+
+  Placement {
+    vantage: Vantage { spot: parse_spot(words[0]), second: parse_second(words[1]) },
+    corner,
+  }
+}
+
+fn parse_second(word: Str) -> Second { parse_number(word, "A moment", 0, hall.circuit_seconds - 1) }
 
 fn parse_heading(word: Str) -> Heading? {
   Heading.all.first_where(heading => word == heading.name or word == heading.name[..1])
@@ -54,6 +102,14 @@ expect parse(" LEFT ") == :walk(:left, 1)
 expect parse("f 3") == :walk(:forward, 3)
 expect parse("go y13") == :go(Spot { across: 24, back: 12 })
 expect parse(each("f 0", "f 25", "f x", "go", "go z1", "map 1", "dance")) fails Complaint { .. }
+expect parse(" Draw  A Cat ") == :draw("A Cat")
+expect parse("hang a1 59 72 18") is :hang(Placement { corner: some((71, 17)), .. })
+
+expect parse(
+  each("hang", "hang a1 60", "hang a1 0 1", "hang a1 0 0 1", "preview a1 0 1 19")
+) fails Complaint { .. }
+
+expect parse_title(each("", "\u{1b}[2J", "x".repeat(41))) fails Complaint { .. }
 
 test "no line makes the parser panic" (line: Text) {
   _ = parse(line) catch _ { :help }

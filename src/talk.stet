@@ -3,9 +3,8 @@ import net
 import server/listener
 import ./door
 import ./protocol
+import ./studio { Quota }
 import ./visit { Visit }
-
-const max_line_size = 256
 
 pub const options: listener.Options = listener.Options {
   idle_timeout: 30m,
@@ -14,18 +13,20 @@ pub const options: listener.Options = listener.Options {
   files_per_connection: 0,
 }
 
-pub fn handle_connection(edit connection: listener.Connection) {
-  var visit = Visit(door.admit(edit connection) else return)
+pub fn handle_connection(edit connection: listener.Connection, pictures_per_day: Int) {
+  name = door.admit(edit connection) else return
+  var visit = Visit(name, Quota { address: "{connection.source()}", pictures_per_day })
   connection.send("{visit.look()}Pictures are hidden in the gold. Type help.\n")
   loop {
     connection.send("> ")
     connection.mark_idle()
-    line = connection.read_line(max_line_size).utf8_lossy()
+    line = connection.read_line(protocol.max_line_size).utf8_lossy()
 
     // A slip of the fingers doesn't end a visit. The door has kept other protocols out.
     {
       command = protocol.parse(line)
-      connection.send(visit.run(command))
+      reply = visit.run(edit connection, command)
+      connection.send(reply)
       if command is :quit { return }
     } catch protocol.Complaint(complaint) {
       connection.send("{complaint.text}\n")

@@ -1,19 +1,28 @@
 // One player's time in the hall, and what each command does.
+import server/listener
+import ./drawing
 import ./floor_plan
 import ./guests { Name }
 import ./hall { Spot }
 import ./protocol { Command, Complaint }
 import ./state { database }
+import ./studio { Quota, Sketch }
 import ./view { Flame, View }
 
 type Candle = carried | standing(Spot) | out
 
-pub type Visit { name: Name, spot: Spot = hall.entrance, candle: Candle = :carried }
+pub type Visit {
+  name: Name,
+  quota: Quota,
+  spot: Spot = hall.entrance,
+  candle: Candle = :carried,
+  sketch: Sketch? = none,
+}
 
-pub fn Visit.new(name: Name) -> Visit { Visit { name } }
+pub fn Visit.new(name: Name, quota: Quota) -> Visit { Visit { name, quota } }
 
 // Returns the reply.
-pub fn Visit.run(edit self, command: Command) -> Text {
+pub fn Visit.run(edit self, edit connection: listener.Connection, command: Command) -> Text {
   match command {
     :help => protocol.help
     :quit => "Good night, {@name}.\n"
@@ -27,7 +36,37 @@ pub fn Visit.run(edit self, command: Command) -> Text {
     :carry => @move(@spot, :carried)
     :drop => @move(@spot, :standing(@spot))
     :snuff => @move(@spot, :out)
+    :draw(title) => @draw(edit connection, title)
+    :preview(placement) => studio.preview(@current_sketch(), placement)
+    :hang(placement) => {
+      reply = studio.hang(@name, @current_sketch(), placement, @quota)
+      @sketch = none
+      reply
+    }
   }
+}
+
+// A bad drawing is still read to its end, so that its rows aren't taken for commands.
+fn Visit.draw(edit self, edit connection: listener.Connection, title: Str) -> Text {
+  @sketch = none  // Or a pasted `hang` would hang the last drawing in place of a bad one.
+  connection.send(
+    "Type up to {drawing.max_height} rows of up to {drawing.max_width} # and . and then: end\n"
+  )
+
+  var rows = List<Text>()
+  loop {
+    connection.mark_idle()
+    row = connection.read_line(protocol.max_line_size).utf8_lossy()
+    if row.trim().equals_no_case_ascii("end") { break }
+    if rows.size <= drawing.max_height { rows.push(row) }  // One too many is enough to refuse it.
+  }
+
+  @sketch = studio.sketch(protocol.parse_title(title), rows)
+  "Now choose a spot and a moment, as in: preview {@spot} 15\n"
+}
+
+fn Visit.current_sketch(self) -> Sketch {
+  @sketch else fail Complaint { text: "You have no drawing. Type: draw TITLE" }
 }
 
 fn Visit.move(edit self, spot: Spot, candle: Candle) -> Text {

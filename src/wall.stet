@@ -16,6 +16,8 @@ pub data Vantage { spot: Spot, second: Second }
 
 pub fn Vantage.sight(self) -> Sight { Sight { eye: @spot, flame: hall.attendant(@second) } }
 
+pub fn Vantage.describe(self) -> Text { "{@spot} at moment {@second}" }
+
 pub data Design { title: Title, artist: Name, vantage: Vantage, frame: Frame }
 pub data Picture { design: Design, tiles: List<Tile> }
 

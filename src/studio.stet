@@ -1,0 +1,102 @@
+// An artist's commands: trying a drawing on the wall, and hanging it.
+import error
+import server/rate
+import server/rules
+import ./drawing { Drawing }
+import ./guests { Name }
+import ./placing { Proposal }
+import ./protocol { Complaint, Placement }
+import ./state { database }
+import ./wall { Design, Title, Wall }
+
+pub data Sketch { title: Title, drawing: Drawing }
+
+// Names are free, so pictures are counted for each address.
+pub data Quota { address: Text, pictures_per_day: Int }
+
+pub fn sketch(title: Title, rows: [Text]) -> Sketch {
+  parsed = drawing.parse(rows) catch flaw {
+    reason = match flaw {
+      :too_wide => "is over {drawing.max_width} wide"
+      :too_tall => "is over {drawing.max_height} tall"
+      :strange_mark => "has marks other than #, . and space"
+      :no_dots => "has no dots"
+    }
+
+    fail Complaint { text: "That drawing {reason}." }
+  }
+
+  Sketch { title, drawing: parsed }
+}
+
+fn propose(mosaic: Wall, work: Sketch, placement: Placement) -> Proposal {
+  (left, top) =
+    placement.corner else return placing.anywhere(mosaic, work.drawing, placement.vantage)
+  frame = work.drawing.framed_at(left, top)
+    else fail Complaint { text: "The drawing would stick out past the edge of the wall." }
+  placing.at(mosaic, frame, placement.vantage)
+}
+
+fn summary(proposal: Proposal) -> Text {
+  proposal.draw()
+    + "{proposal.count(:fresh)} fresh (#), {proposal.count(:shared)} shared (=), "
+    + "{proposal.count(:lacking)} without a tile (X), {proposal.count(:stray)} stray (?).\n"
+}
+
+pub fn preview(work: Sketch, placement: Placement) -> Text {
+  proposal = propose(database.state().wall, work, placement)
+  if proposal.count(:lacking) > 0 { return summary(proposal) + "It would be refused.\n" }
+
+  (vantage, frame) = (placement.vantage, proposal.frame)
+  summary(proposal)
+    + "To hang it for good: hang {vantage.spot} {vantage.second} {frame.left + 1} {frame.top + 1}\n"
+}
+
+// Replies once the picture is on disk. A refusal is a Complaint.
+pub fn hang(artist: Name, work: Sketch, placement: Placement, quota: Quota) -> Text {
+  limit = rate.Rate {
+    name: "pictures",
+    n: 1,
+    per: 24h,
+    burst: 1,
+    multiplier: quota.pictures_per_day,
+  }
+
+  receipt = rate.try_charge(limit, quota.address, 1)
+    else fail Complaint { text: "Your address has hung its share of pictures for now." }
+
+  reply = save(artist, work, placement) catch complaint {
+    rate.refund(limit, take receipt)
+    fail complaint
+  }
+
+  rate.commit(take receipt)
+  reply
+}
+
+fn save(artist: Name, work: Sketch, placement: Placement) -> Text {
+  database.change(rules.no_caller(), (state, _) => {
+    proposal = propose(state.wall, work, placement)
+    design = Design { title: work.title, artist, vantage: placement.vantage, frame: proposal.frame }
+    number = state.wall.hang(design) catch refusal {
+      reason = match refusal {
+        :too_few_tiles => "{summary(proposal)}Refused: too few tiles. Try another spot or moment."
+        :too_many_pictures => "Refused: the wall holds {wall.max_pictures} pictures already."
+      }
+
+      fail Complaint { text: "{reason} The wall is untouched." }
+    }
+
+    summary(proposal)
+      + "Hung as picture {number}, to be seen from {placement.vantage.describe()}.\n"
+  }) catch error.Error(failure) {
+    Log.line("can't save a picture: {failure}")
+    fail Complaint {
+      text: if failure.had_no_effect() {
+        "The picture couldn't be saved, and the wall is untouched. Try again later."
+      } else {
+        "The picture may or may not have been saved. Check the list before you try again."
+      },
+    }
+  }
+}
