@@ -183,3 +183,30 @@ test "whatever fails, a picture is there whole or not at all, and a confirmed on
     expect seen == "* **/ ** " or (seen == "    /    " and not reply.contains("Hung"))
   })
 }
+
+// ## Hunting
+
+test "a hunter feels the way to a picture, and learns its vantage only by seeing it" {
+  with_server(() => {
+    _ = enter("ann")
+    draw("ann", "####")
+    _ = send("ann", "hang H7 10 1 1")
+
+    pass = enter("bo")
+    expect send("bo", "list").contains(`7. "Work of ann" by ann: hidden (0 finders)`)
+    expect send("bo", "hunt 8").contains("no such picture")
+    expect send("bo", "hunt 7")
+      .ends_with("Hunting \"Work of ann\": cool. 0 of its 4 tiles glint.\n> ")
+    expect send("bo", "go M2\ndrop\ngo H12").contains(": warm.")
+    expect send("bo", "go H7")
+      .ends_with("You found 7. \"Work of ann\" by ann: H7 at moment 10!\n> ")
+    again = send("bo", "look")
+    expect not again.contains("You found") and not again.contains("Hunting")
+
+    power_loss()
+    start([])
+    _ = send("bo again", pass)
+    expect send("bo again", "list")
+      .contains("by ann: H7 at moment 10 (1 finder)\nYou have found 2 of 7.")
+  })
+}

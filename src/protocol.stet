@@ -15,6 +15,8 @@ pub type Command =
   | carry
   | drop
   | snuff
+  | list(first: Int)
+  | hunt(number: Int?)
   | draw(Text)
   | preview(Placement)
   | hang(Placement)
@@ -31,6 +33,8 @@ pub const help = """
   go SPOT                              walk to a spot, from A1 to Y13
   drop, snuff, carry                   leave your candle here, put it out, or carry it lit
   map                                  see the floor, and the attendant's circuit
+  list [FROM]                          see which pictures are hidden here
+  hunt [NUMBER]                        feel warmer as you near that picture's spot, or stop
   draw TITLE                           type a drawing in # and . and finish with: end
   preview SPOT MOMENT [COLUMN ROW]     try your drawing, as seen from that spot at that moment
   hang SPOT MOMENT [COLUMN ROW]        set it in the wall for good
@@ -50,6 +54,10 @@ pub fn parse(line: Str) -> Command {
     ["drop"] => :drop
     ["snuff"] => :snuff
     ["go", spot] => :go(parse_spot(spot))
+    ["list"] => :list(1)
+    ["list", first] => :list(parse_picture(first))
+    ["hunt"] => :hunt(none)
+    ["hunt", number] => :hunt(parse_picture(number))
     ["draw", ..] => :draw(line.trim()["draw".size..].trim())
     ["preview", ..] => :preview(parse_placement(words[1..]))
     ["hang", ..] => :hang(parse_placement(words[1..]))
@@ -79,6 +87,10 @@ fn parse_placement(words: [Str]) -> Placement {
     vantage: Vantage { spot: parse_spot(words[0]), second: parse_second(words[1]) },
     corner,
   }
+}
+
+fn parse_picture(word: Str) -> Int {
+  parse_number(word, "A picture's number", 1, wall.max_pictures)
 }
 
 fn parse_second(word: Str) -> Second { parse_number(word, "A moment", 0, hall.circuit_seconds - 1) }

@@ -3,9 +3,10 @@ import server/saved_state
 import server/store
 import ./founders
 import ./guests { GuestBook }
+import ./hunt { Finds }
 import ./wall { Wall }
 
-pub data State { guest_book: GuestBook = GuestBook(), wall: Wall = Wall() }
+pub data State { guest_book: GuestBook = GuestBook(), wall: Wall = Wall(), finds: Finds = Finds() }
 pub State is store.Tables
 
 pub const database = saved_state.Database<State>.new()

@@ -16,7 +16,8 @@ pub const options: listener.Options = listener.Options {
 pub fn handle_connection(edit connection: listener.Connection, pictures_per_day: Int) {
   name = door.admit(edit connection) else return
   var visit = Visit(name, Quota { address: "{connection.source()}", pictures_per_day })
-  connection.send("{visit.look()}Pictures are hidden in the gold. Type help.\n")
+  connection.send(visit.look())
+  connection.send("Pictures are hidden in the gold. Type help.\n")
   loop {
     connection.send("> ")
     connection.mark_idle()

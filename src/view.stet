@@ -1,6 +1,6 @@
 // What a visitor sees on the wall.
 import ./hall { Spot }
-import ./optics { Cell, Sight, Slot }
+import ./optics { Cell, Sight, Slot, Tile }
 import ./wall { Wall }
 
 // Where two flames light one cell, the first of these shows.
@@ -35,6 +35,11 @@ fn glinting(mosaic: Wall, sight: Sight) -> List<List<Slot>> {
   List.filled_by(optics.cell_count, cell => {
     mosaic.patches.read(cell, found => found.glinting_slots(cell, sight)) else []
   })
+}
+
+// The most of these tiles that any one flame lights.
+pub fn View.most_lit(self, tiles: [Tile]) -> Size {
+  @gleams.map(gleam => tiles.count(tile => gleam.slots[tile.cell].has(tile.slot))).max() else 0
 }
 
 fn View.mark(self, cell: Cell) -> Str {

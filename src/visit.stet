@@ -1,9 +1,11 @@
 // One player's time in the hall, and what each command does.
 import server/listener
+import server/rules
 import ./drawing
 import ./floor_plan
 import ./guests { Name }
 import ./hall { Spot }
+import ./hunt
 import ./protocol { Command, Complaint }
 import ./state { database }
 import ./studio { Quota, Sketch }
@@ -17,6 +19,7 @@ pub type Visit {
   spot: Spot = hall.entrance,
   candle: Candle = :carried,
   sketch: Sketch? = none,
+  quarry: Int? = none,  // The number of the picture that's being hunted.
 }
 
 pub fn Visit.new(name: Name, quota: Quota) -> Visit { Visit { name, quota } }
@@ -36,6 +39,11 @@ pub fn Visit.run(edit self, edit connection: listener.Connection, command: Comma
     :carry => @move(@spot, :carried)
     :drop => @move(@spot, :standing(@spot))
     :snuff => @move(@spot, :out)
+    :list(first) => {
+      saved = database.state()
+      saved.finds.list(saved.wall, @name, first)
+    }
+    :hunt(number) => @hunt(number)
     :draw(title) => @draw(edit connection, title)
     :preview(placement) => studio.preview(@current_sketch(), placement)
     :hang(placement) => {
@@ -83,7 +91,16 @@ fn Visit.flame(self) -> Spot? {
   }
 }
 
-pub fn Visit.look(self) -> Text {
+fn Visit.hunt(edit self, number: Int?) -> Text {
+  if number is some(wanted) and not database.state().wall.pictures.has(wanted) {
+    fail Complaint { text: "There's no such picture. Type list." }
+  }
+
+  @quarry = number
+  @look()
+}
+
+pub fn Visit.look(edit self) -> Text {
   second = hall.second_at(Clock.now())
   var flames: List<Flame> = [Flame { bearer: :attendant, spot: hall.attendant(second) }]
   if @flame() is some(spot) { flames.push(Flame { bearer: :you, spot }) }
@@ -94,7 +111,33 @@ pub fn Visit.look(self) -> Text {
     :out => "out"
   }
 
-  View(database.state().wall, @spot, flames).draw()
-    + "Moment {second}. You are at {@spot}, your candle is {candle}, "
-    + "the attendant is at {hall.attendant(second)}.\n"
+  saved = database.state()
+  sight = View(saved.wall, @spot, flames)
+  found = saved.finds.new_in(saved.wall, sight, @name)
+  if @quarry is some(number) and found.has(number) { @quarry = none }
+
+  var text = sight.draw()
+  text.add("Moment {second}. You are at {@spot}, your candle is {candle}, ")
+  text.add("the attendant is at {hall.attendant(second)}.\n")
+  if @quarry is some(number) {
+    text.add(hunt.clue(saved.wall.picture(number), @spot, sight))
+  }
+
+  if not found.is_empty() { text.add(record_finds(@name, found)) }
+  text
+}
+
+fn record_finds(name: Name, numbers: [Int]) -> Text {
+  database.change(rules.no_caller(), (state, tx) => {
+    var news = ""
+    for number in numbers {
+      state.finds.record(number, name, tx.now)
+      news.add("You found {hunt.caption(number, state.wall.picture(number).design, true)}!\n")
+    }
+
+    news
+  }) catch e {
+    Log.line("can't save a find: {e}")
+    "You've seen a picture, but your find may not have been saved. Look again later.\n"
+  }
 }

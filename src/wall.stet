@@ -32,6 +32,10 @@ pub fn Wall.new() -> Wall { Wall {} }
 
 pub fn Wall.patch(self, cell: Cell) -> Patch { @patches.get(cell) else Patch() }
 
+pub fn Wall.picture(self, number: Int) -> Picture {
+  @pictures.get(number) else panic("a picture is never taken down")
+}
+
 pub type Refusal = too_few_tiles | too_many_pictures
 
 // Returns the picture's number.

@@ -1,0 +1,83 @@
+// Who has found which picture, and what a hunter may be told about the rest.
+import server/store
+import ./guests { Name }
+import ./hall { Spot }
+import ./view { View }
+import ./wall { Design, Picture, Wall }
+
+const max_finds = 1_000_000
+const page_size = 20
+
+data Find { at: Moment }
+
+// The keys are a picture's number and its finder's name.
+pub type Finds { finds: store.Table<(Int, Text), Find> = store.Table(max_rows: max_finds) }
+pub Finds is store.Tables
+
+pub fn Finds.new() -> Finds { Finds {} }
+
+pub fn Finds.record(edit self, number: Int, name: Name, at: Moment) {
+  if not @finds.has((number, name)) { @finds.insert((number, name), Find { at }) }
+}
+
+pub fn Finds.is_known_to(self, name: Name, number: Int, design: Design) -> Bool {
+  design.artist == name or @finds.has((number, name))
+}
+
+// A picture is seen when one flame lights nine tenths of its own tiles.
+fn is_seen(picture: Picture, sight: View) -> Bool {
+  sight.most_lit(picture.tiles) * 10 >= picture.tiles.size * 9
+}
+
+// The numbers of the pictures that a visitor is seeing for the first time.
+pub fn Finds.new_in(self, mosaic: Wall, sight: View, name: Name) -> List<Int> {
+  var numbers = List<Int>()
+  for row in mosaic.pictures.all() {
+    (number, picture) = (row.key(), row.value())
+    if is_seen(picture, sight) and not @is_known_to(name, number, picture.design) {
+      numbers.push(number)
+    }
+  }
+
+  numbers
+}
+
+pub fn caption(number: Int, design: Design, is_known: Bool) -> Text {
+  place = if is_known { design.vantage.describe() } else { "hidden" }
+  "{number}. \"{design.title}\" by {design.artist}: {place}"
+}
+
+// The caption of a picture that you haven't found says nothing about where or when to look.
+pub proof fn caption_keeps_the_secret(number: Int, one: Design, other: Design) {
+  require one.title == other.title, one.artist == other.artist
+  claim caption(number, one, false) == caption(number, other, false)
+}
+
+pub fn Finds.list(self, mosaic: Wall, name: Name, first: Int) -> Text {
+  var text = ""
+  for row in mosaic.pictures.all().from(first).limit(page_size) {
+    (number, design) = (row.key(), row.value().design)
+    text.add(caption(number, design, @is_known_to(name, number, design)))
+    text.add(" ({@finds.count_under(number).with_noun("finder", "finders")})\n")
+  }
+
+  total = mosaic.pictures.size()
+  found = mosaic.pictures.all().keys().count(number => @finds.has((number, name)))
+  text.add("You have found {found} of {total}. For clues to one, type: hunt NUMBER\n")
+  if first + page_size <= total { text.add("For more, type: list {first + page_size}\n") }
+  text
+}
+
+table warmth(paces: Int) -> Str {
+  0..=1   => "burning"
+  2..=3   => "hot"
+  4..=6   => "warm"
+  7..=11  => "cool"
+  12..=18 => "cold"
+  else    => "freezing"
+}
+
+pub fn clue(picture: Picture, spot: Spot, sight: View) -> Text {
+  "Hunting \"{picture.design.title}\": {warmth(spot.paces_to(picture.design.vantage.spot))}. "
+    + "{sight.most_lit(picture.tiles)} of its {picture.tiles.size} tiles glint.\n"
+}
