@@ -1,6 +1,8 @@
 // These tests run the real main on a simulated network, disk and clock.
 import tasks
-import server/scenarios { power_loss, set_disk_fault, start, write_bytes }
+import server/scenarios {
+  checkpoint, power_loss, send_sigterm, set_disk_fault, start, write_bytes, write_bytes_until,
+}
 
 with scenarios
 
@@ -208,5 +210,52 @@ test "a hunter feels the way to a picture, and learns its vantage only by seeing
     _ = send("bo again", pass)
     expect send("bo again", "list")
       .contains("by ann: H7 at moment 10 (1 finder)\nYou have found 2 of 7.")
+  })
+}
+
+// ## Standing still
+
+// Sends a line, and reads on through pauses until the next prompt.
+fn send_and_wait(connection: Str, line: Str) -> Text {
+  reply = write_bytes_until(connection, "{line}\n", 70s, so_far => so_far.bytes().ends_with("> "))
+  reply.bytes().utf8_lossy()
+}
+
+test "the attendant's flame shows a picture at its moment, and not at another" {
+  with_server(() => {
+    _ = enter("ann")
+    _ = send("ann", "snuff\ngo F6")
+    early = send_and_wait("ann", "wait 40")
+    expect early.contains("Moment 40.") and not early.contains("#")
+
+    on_time = send_and_wait("ann", "wait 53")
+    expect on_time.contains("|         ####       ###  ")
+    expect on_time.contains(`You found 2. "The moon" by the-founder: F6 at moment 53!`)
+  })
+}
+
+test "a watch stops at a find, and otherwise goes once around" {
+  with_server(() => {
+    _ = enter("ann")
+    _ = send("ann", "snuff\ngo F6")
+    expect send_and_wait("ann", "watch").ends_with("F6 at moment 53!\n> ")
+
+    since = checkpoint()
+    again = send_and_wait("ann", "watch")
+    expect again.ends_with("full circle.\n> ") and again.count("Watching.") < 20
+    expect 59_000 <= checkpoint().at - since.at <= 61_000
+  })
+}
+
+test "typing ends a watch, and a shutdown doesn't wait for one" {
+  with_server(() => {
+    _ = enter("ann")
+    expect send("ann", "watch").ends_with("Press Enter to stop.\n")
+    expect send("ann", "dance").ends_with("I don't follow. Type help.\n> ")
+
+    _ = send("ann", "watch")
+    since = checkpoint()
+    send_sigterm()
+    expect since.exit_codes() == [0] and checkpoint().at - since.at < 1_000
   })
 }

@@ -15,6 +15,8 @@ pub type Command =
   | carry
   | drop
   | snuff
+  | watch
+  | wait(Second)
   | list(first: Int)
   | hunt(number: Int?)
   | draw(Text)
@@ -33,6 +35,8 @@ pub const help = """
   go SPOT                              walk to a spot, from A1 to Y13
   drop, snuff, carry                   leave your candle here, put it out, or carry it lit
   map                                  see the floor, and the attendant's circuit
+  watch                                stand and watch for one circuit (Enter stops it)
+  wait MOMENT                          look when the circuit reaches a moment, from 0 to 59
   list [FROM]                          see which pictures are hidden here
   hunt [NUMBER]                        feel warmer as you near that picture's spot, or stop
   draw TITLE                           type a drawing in # and . and finish with: end
@@ -54,6 +58,8 @@ pub fn parse(line: Str) -> Command {
     ["drop"] => :drop
     ["snuff"] => :snuff
     ["go", spot] => :go(parse_spot(spot))
+    ["watch"] => :watch
+    ["wait", second] => :wait(parse_second(second))
     ["list"] => :list(1)
     ["list", first] => :list(parse_picture(first))
     ["hunt"] => :hunt(none)

@@ -4,11 +4,12 @@ import server/rules
 import ./drawing
 import ./floor_plan
 import ./guests { Name }
-import ./hall { Spot }
+import ./hall { Second, Spot }
 import ./hunt
 import ./protocol { Command, Complaint }
 import ./state { database }
 import ./studio { Quota, Sketch }
+import ./ticker { Ticker }
 import ./view { Flame, View }
 
 type Candle = carried | standing(Spot) | out
@@ -39,6 +40,8 @@ pub fn Visit.run(edit self, edit connection: listener.Connection, command: Comma
     :carry => @move(@spot, :carried)
     :drop => @move(@spot, :standing(@spot))
     :snuff => @move(@spot, :out)
+    :watch => @watch(edit connection)
+    :wait(second) => @wait(edit connection, second)
     :list(first) => {
       saved = database.state()
       saved.finds.list(saved.wall, @name, first)
@@ -100,8 +103,40 @@ fn Visit.hunt(edit self, number: Int?) -> Text {
   @look()
 }
 
-pub fn Visit.look(edit self) -> Text {
-  second = hall.second_at(Clock.now())
+// Shows the wall whenever it changes, and stops at a find so that the picture stays on the screen.
+fn Visit.watch(edit self, edit connection: listener.Connection) -> Text {
+  var clock = Ticker(), last_shown = ""
+  for _ in 0..hall.circuit_seconds {
+    seen = @glance(clock.second)
+    if seen.has_find { return seen.text() }
+    if seen.wall != last_shown {
+      connection.send("{seen.text()}Watching. Press Enter to stop.\n")
+    }
+
+    last_shown = seen.wall
+    if not clock.tick(edit connection) { return "" }
+  }
+
+  "The attendant has come full circle.\n"
+}
+
+fn Visit.wait(edit self, edit connection: listener.Connection, second: Second) -> Text {
+  var clock = Ticker()
+  connection.send("It's moment {clock.second}. Waiting for {second}. Press Enter to stop.\n")
+  while clock.second != second {
+    if not clock.tick(edit connection) { return "" }
+  }
+
+  @glance(second).text()
+}
+
+pub fn Visit.look(edit self) -> Text { @glance(hall.second_at(Clock.now())).text() }
+
+data Glance { wall: Text, notes: Text, has_find: Bool }
+
+fn Glance.text(self) -> Text { @wall + @notes }
+
+fn Visit.glance(edit self, second: Second) -> Glance {
   var flames: List<Flame> = [Flame { bearer: :attendant, spot: hall.attendant(second) }]
   if @flame() is some(spot) { flames.push(Flame { bearer: :you, spot }) }
 
@@ -116,15 +151,14 @@ pub fn Visit.look(edit self) -> Text {
   found = saved.finds.new_in(saved.wall, sight, @name)
   if @quarry is some(number) and found.has(number) { @quarry = none }
 
-  var text = sight.draw()
-  text.add("Moment {second}. You are at {@spot}, your candle is {candle}, ")
-  text.add("the attendant is at {hall.attendant(second)}.\n")
+  var notes = "Moment {second}. You are at {@spot}, your candle is {candle}, "
+  notes.add("the attendant is at {hall.attendant(second)}.\n")
   if @quarry is some(number) {
-    text.add(hunt.clue(saved.wall.picture(number), @spot, sight))
+    notes.add(hunt.clue(saved.wall.picture(number), @spot, sight))
   }
 
-  if not found.is_empty() { text.add(record_finds(@name, found)) }
-  text
+  if not found.is_empty() { notes.add(record_finds(@name, found)) }
+  Glance { wall: sight.draw(), notes, has_find: not found.is_empty() }
 }
 
 fn record_finds(name: Name, numbers: [Int]) -> Text {
