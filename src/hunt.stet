@@ -1,12 +1,13 @@
 // Who has found which picture, and what a hunter may be told about the rest.
 import server/store
 import ./guests { Name }
-import ./hall { Spot }
 import ./view { View }
 import ./wall { Design, Picture, Wall }
 
 const max_finds = 1_000_000
 const page_size = 20
+const max_glimpses_named = 3
+const finding_paces = 1
 
 data Find { at: Moment }
 
@@ -29,17 +30,30 @@ fn is_seen(picture: Picture, sight: View) -> Bool {
   sight.most_lit(picture.tiles) * 10 >= picture.tiles.size * 9
 }
 
-// The numbers of the pictures that a visitor is seeing for the first time.
-pub fn Finds.new_in(self, mosaic: Wall, sight: View, name: Name) -> List<Int> {
-  var numbers = List<Int>()
+// Many pairs of eye and flame light the same tiles, so a picture may be glimpsed from a third of
+// the floor. To find it, a visitor has to track down the place that its artist meant.
+pub data Sightings { found: List<Int> = [], glimpsed: List<Int> = [] }
+
+// The pictures in sight that this visitor doesn't know yet.
+pub fn Finds.sightings(self, mosaic: Wall, sight: View, name: Name) -> Sightings {
+  var seen = Sightings {}
   for row in mosaic.pictures.all() {
     (number, picture) = (row.key(), row.value())
-    if is_seen(picture, sight) and not @is_known_to(name, number, picture.design) {
-      numbers.push(number)
+    if not is_seen(picture, sight) or @is_known_to(name, number, picture.design) { continue }
+    if sight.eye.paces_to(picture.design.vantage.spot) <= finding_paces {
+      seen.found.push(number)
+    } else {
+      seen.glimpsed.push(number)
     }
   }
 
-  numbers
+  seen
+}
+
+pub fn glimpses(mosaic: Wall, numbers: [Int]) -> Text {
+  titles = numbers.first_items(max_glimpses_named)
+    .map(number => { "\"{mosaic.picture(number).design.title}\" (hunt {number})" })
+  "You glimpse {titles.join(", ")}, meant to be seen from elsewhere.\n"
 }
 
 pub fn caption(number: Int, design: Design, is_known: Bool) -> Text {
@@ -69,7 +83,7 @@ pub fn Finds.list(self, mosaic: Wall, name: Name, first: Int) -> Text {
 }
 
 table warmth(paces: Int) -> Str {
-  0..=1   => "burning"
+  0..=1   => "burning"  // Near enough to find it.
   2..=3   => "hot"
   4..=6   => "warm"
   7..=11  => "cool"
@@ -77,7 +91,7 @@ table warmth(paces: Int) -> Str {
   else    => "freezing"
 }
 
-pub fn clue(picture: Picture, spot: Spot, sight: View) -> Text {
-  "Hunting \"{picture.design.title}\": {warmth(spot.paces_to(picture.design.vantage.spot))}. "
+pub fn clue(picture: Picture, sight: View) -> Text {
+  "Hunting \"{picture.design.title}\": {warmth(sight.eye.paces_to(picture.design.vantage.spot))}. "
     + "{sight.most_lit(picture.tiles)} of its {picture.tiles.size} tiles glint.\n"
 }

@@ -1,4 +1,5 @@
 import ./founders
+import ./hall { Spot }
 import ./samples { design, spot }
 import ./view { Flame }
 
@@ -10,12 +11,22 @@ test "a picture is new to a visitor once, and never to its artist" {
   var mosaic = Wall(), finds = Finds()
   _ = mosaic.hang(design("###", "H7", 10))
   sight = view_from(mosaic, spot("H7"), spot("M2"))
-  expect finds.new_in(mosaic, view_from(mosaic, spot("T7"), spot("M2")), "bo").is_empty()
-  expect finds.new_in(mosaic, sight, "ann").is_empty()
-  expect finds.new_in(mosaic, sight, "bo") == [1]
+  expect finds.sightings(mosaic, view_from(mosaic, spot("T7"), spot("M2")), "bo") == Sightings {}
+  expect finds.sightings(mosaic, sight, "ann") == Sightings {}
+  expect finds.sightings(mosaic, sight, "bo").found == [1]
 
   finds.record(1, "bo", Moment.epoch())
-  expect finds.new_in(mosaic, sight, "bo").is_empty() and finds.new_in(mosaic, sight, "cy") == [1]
+  expect finds.sightings(mosaic, sight, "bo") == Sightings {}
+    and finds.sightings(mosaic, sight, "cy").found == [1]
+}
+
+test "a picture is found within a pace of its spot, and only glimpsed from further off" {
+  var mosaic = Wall()
+  _ = mosaic.hang(design("###", "H7", 10))
+  near = view_from(mosaic, spot("H8"), spot("M2"))
+  expect Finds().sightings(mosaic, near, "bo") == Sightings { found: [1] }
+  further = view_from(mosaic, spot("H9"), spot("M2"))
+  expect Finds().sightings(mosaic, further, "bo") == Sightings { glimpsed: [1] }
 }
 
 test "nine tiles in ten are enough, and eight aren't" {
@@ -34,7 +45,7 @@ test "each of the founder's pictures is found from its own vantage, and no other
   for next in founders.designs() { _ = mosaic.hang(next) }
   for index, next in founders.designs() {
     sight = view_from(mosaic, next.vantage.spot, hall.attendant(next.vantage.second))
-    expect Finds().new_in(mosaic, sight, "bo") == [index + 1]
+    expect Finds().sightings(mosaic, sight, "bo").found == [index + 1]
   }
 }
 

@@ -200,6 +200,8 @@ test "a hunter feels the way to a picture, and learns its vantage only by seeing
     expect send("bo", "hunt 7")
       .ends_with("Hunting \"Work of ann\": cool. 0 of its 4 tiles glint.\n> ")
     expect send("bo", "go M2\ndrop\ngo H12").contains(": warm.")
+    expect send("bo", "go H9").contains(`You glimpse "Work of ann" (hunt 7), meant to be seen from`)
+    expect send("bo", "list").contains("by ann: hidden")
     expect send("bo", "go H7")
       .ends_with("You found 7. \"Work of ann\" by ann: H7 at moment 10!\n> ")
     again = send("bo", "look")

@@ -14,14 +14,14 @@ pub data Flame { bearer: Bearer, spot: Spot }
 // For each cell, the tiles that glint by one flame.
 data Gleam { bearer: Bearer, slots: List<List<Slot>> }
 
-pub type View { gleams: List<Gleam> }
+pub type View { pub readonly eye: Spot, gleams: List<Gleam> }
 
 pub fn View.new(mosaic: Wall, eye: Spot, flames: [Flame]) -> View {
   gleams = flames.sorted_by(flame => Int(flame.bearer)).map(flame => {
     Gleam { bearer: flame.bearer, slots: glinting(mosaic, Sight { eye, flame: flame.spot }) }
   })
 
-  View { gleams }
+  View { eye, gleams }
 }
 
 fn glinting(mosaic: Wall, sight: Sight) -> List<List<Slot>> {

@@ -5,7 +5,7 @@ import ./drawing
 import ./floor_plan
 import ./guests { Name }
 import ./hall { Second, Spot }
-import ./hunt
+import ./hunt { Sightings }
 import ./protocol { Command, Complaint }
 import ./state { database }
 import ./studio { Quota, Sketch }
@@ -148,14 +148,13 @@ fn Visit.glance(edit self, second: Second) -> Glance {
 
   saved = database.state()
   sight = View(saved.wall, @spot, flames)
-  found = saved.finds.new_in(saved.wall, sight, @name)
+  Sightings { found, glimpsed } = saved.finds.sightings(saved.wall, sight, @name)
   if @quarry is some(number) and found.has(number) { @quarry = none }
 
   var notes = "Moment {second}. You are at {@spot}, your candle is {candle}, "
   notes.add("the attendant is at {hall.attendant(second)}.\n")
-  if @quarry is some(number) {
-    notes.add(hunt.clue(saved.wall.picture(number), @spot, sight))
-  }
+  if @quarry is some(number) { notes.add(hunt.clue(saved.wall.picture(number), sight)) }
+  if not glimpsed.is_empty() { notes.add(hunt.glimpses(saved.wall, glimpsed)) }
 
   if not found.is_empty() { notes.add(record_finds(@name, found)) }
   Glance { wall: sight.draw(), notes, has_find: not found.is_empty() }
