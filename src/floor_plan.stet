@@ -1,7 +1,10 @@
 // Draws the hall from above.
+import ./crowd { Figure }
 import ./hall { Second, Spot }
 
-pub fn draw(you: Spot, second: Second) -> Text {
+const max_names_shown = 10
+
+pub fn draw(you: Spot, others: [Figure], second: Second) -> Text {
   circuit = List.filled_by(hall.circuit_seconds, at => hall.attendant(at))
   var plan = "           ========== the mosaic ===========\n  "
   for across in 0..hall.paces_across { plan.add(" {hall.letter(across)}") }
@@ -15,6 +18,8 @@ pub fn draw(you: Spot, second: Second) -> Text {
           " @"
         } else if spot == hall.attendant(second) {
           " #"
+        } else if others.any(other => other.spot == spot) {
+          " o"
         } else if circuit.has(spot) {
           " -"
         } else {
@@ -26,6 +31,12 @@ pub fn draw(you: Spot, second: Second) -> Text {
 
   plan.add("\n@ is you, at {you}. # is the attendant, at moment {second}.\n")
   plan.add("The attendant passes C2 at moment 0, W2 at 20, W12 at 30 and C12 at 50.\n")
+  if not others.is_empty() {
+    nearest = others.sorted_by(other => other.spot.paces_to(you))
+    names = nearest.first_items(max_names_shown).map(other => "{other.name} at {other.spot}")
+    plan.add("o is another visitor. Of {others.size}, the nearest: {names.join(", ")}.\n")
+  }
+
   plan
 }
 

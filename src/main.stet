@@ -8,6 +8,7 @@ import tasks
 import server/listener
 import server/rules
 import server/saved_state
+import ./crowd
 import ./guests
 import ./state { database }
 import ./talk
@@ -37,7 +38,7 @@ fn main() {
   system.private_file_modes()  // The saved wall gives away every hiding place.
   options = cli.read<Options>("mosaic")
   data: Path = options.data?.path() else "data"
-  with saved_state.Store = database.open_in(data) {
+  with saved_state.Store = database.open_in(data), crowd.Hall = crowd.new() {
     if database.state().wall.pictures.size() == 0 {
       key = guests.new_key()  // Nobody is told it, so nobody can sign as the founder.
       database.change(rules.no_caller(), (state, _) => state.found_hall(key))

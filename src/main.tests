@@ -1,7 +1,8 @@
 // These tests run the real main on a simulated network, disk and clock.
 import tasks
 import server/scenarios {
-  checkpoint, power_loss, send_sigterm, set_disk_fault, start, write_bytes, write_bytes_until,
+  checkpoint, close, power_loss, send_sigterm, set_disk_fault, start, write_bytes,
+  write_bytes_until,
 }
 
 with scenarios
@@ -192,7 +193,7 @@ test "a hunter feels the way to a picture, and learns its vantage only by seeing
   with_server(() => {
     _ = enter("ann")
     draw("ann", "####")
-    _ = send("ann", "hang H7 10 1 1")
+    _ = send("ann", "hang H7 10 1 1\nquit")
 
     pass = enter("bo")
     expect send("bo", "list").contains(`7. "Work of ann" by ann: hidden (0 finders)`)
@@ -259,5 +260,38 @@ test "typing ends a watch, and a shutdown doesn't wait for one" {
     since = checkpoint()
     send_sigterm()
     expect since.exit_codes() == [0] and checkpoint().at - since.at < 1_000
+  })
+}
+
+// ## Company
+
+test "a friend's candle can show a picture, until the friend leaves" {
+  with_server(() => {
+    _ = enter("ann")
+    draw("ann", "####")
+    _ = send("ann", "hang H7 10 1 1\ngo M2")
+
+    _ = enter("bo")
+    seen = send("bo", "snuff\ngo H7")
+    expect seen.contains("|.... ") and seen.contains("You found 7.")
+    expect send("bo", "map").contains("Of 1, the nearest: ann at M2.")
+
+    close("ann")
+    _ = send("bo", "help")  // The server hears of the close in this time.
+    expect not send("bo", "look").contains("|.... ")
+    expect not send("bo", "map").contains("another visitor")
+  })
+}
+
+test "one name in the hall twice at once finds a picture once" {
+  with_server(() => {
+    pass = enter("ann")
+    _ = send("twin", pass)
+    for connection in ["ann", "twin"] { _ = send(connection, "go C9\ndrop") }
+    _ = simulate(
+      only: [],
+      () => tasks.map(["ann", "twin"], connection => send(connection, "go F6")),
+    )
+    expect send("ann", "list").contains("F6 at moment 53 (1 finder)")
   })
 }

@@ -30,11 +30,12 @@ pub data Placement { vantage: Vantage, corner: (Int, Int)? }
 pub data Complaint { text: Text }
 
 pub const help = """
-  look (or just Enter)                 see the wall: # by the attendant's flame, * by yours
+  look (or just Enter)                 see the wall: # by the attendant's flame,
+                                       * by yours, and . by other visitors'
   left, right, forward, back [PACES]   walk (or l, r, f, b)
   go SPOT                              walk to a spot, from A1 to Y13
   drop, snuff, carry                   leave your candle here, put it out, or carry it lit
-  map                                  see the floor, and the attendant's circuit
+  map                                  see the floor, the circuit and who is here
   watch                                stand and watch for one circuit (Enter stops it)
   wait MOMENT                          look when the circuit reaches a moment, from 0 to 59
   list [FROM]                          see which pictures are hidden here

@@ -7,6 +7,7 @@ import ./wall { Wall }
 pub table Bearer | mark: Str {
   attendant      | "#"
   you            | "*"
+  other          | "."
 }
 
 pub data Flame { bearer: Bearer, spot: Spot }

@@ -1,6 +1,7 @@
 // One player's time in the hall, and what each command does.
 import server/listener
 import server/rules
+import ./crowd { Figure, Presence }
 import ./drawing
 import ./floor_plan
 import ./guests { Name }
@@ -17,20 +18,24 @@ type Candle = carried | standing(Spot) | out
 pub type Visit {
   name: Name,
   quota: Quota,
+  presence: Presence,
   spot: Spot = hall.entrance,
   candle: Candle = :carried,
   sketch: Sketch? = none,
   quarry: Int? = none,  // The number of the picture that's being hunted.
 }
 
-pub fn Visit.new(name: Name, quota: Quota) -> Visit { Visit { name, quota } }
+pub fn Visit.new(name: Name, quota: Quota) -> Visit {
+  presence = crowd.arrive(Figure { name, spot: hall.entrance, flame: hall.entrance })
+  Visit { name, quota, presence }
+}
 
 // Returns the reply.
 pub fn Visit.run(edit self, edit connection: listener.Connection, command: Command) -> Text {
   match command {
     :help => protocol.help
     :quit => "Good night, {@name}.\n"
-    :map => floor_plan.draw(@spot, hall.second_at(Clock.now()))
+    :map => floor_plan.draw(@spot, @presence.others(), hall.second_at(Clock.now()))
     :look => @look()
     :go(spot) => @move(spot, @candle)
     :walk(heading, paces) => {
@@ -83,6 +88,7 @@ fn Visit.current_sketch(self) -> Sketch {
 fn Visit.move(edit self, spot: Spot, candle: Candle) -> Text {
   @spot = spot
   @candle = candle
+  @presence.show(Figure { name: @name, spot, flame: @flame() })
   @look()
 }
 
@@ -139,6 +145,9 @@ fn Glance.text(self) -> Text { @wall + @notes }
 fn Visit.glance(edit self, second: Second) -> Glance {
   var flames: List<Flame> = [Flame { bearer: :attendant, spot: hall.attendant(second) }]
   if @flame() is some(spot) { flames.push(Flame { bearer: :you, spot }) }
+  for spot in crowd.flames_near(@presence.others(), @spot) {
+    flames.push(Flame { bearer: :other, spot })
+  }
 
   candle = match @candle {
     :carried => "in hand"
