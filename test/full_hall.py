@@ -1,0 +1,118 @@
+#!/usr/bin/env python3
+"""Runs the built server at its largest: a full wall, 1,000 pictures, a crowd and a kill."""
+import os
+import random
+import re
+import socket
+import subprocess
+import time
+
+PORT = int(os.environ["PORT"])
+SOLID = "\n".join(["#" * 24] * 12)
+CORNERS = "\n".join(["#" + "." * 23] + ["." * 24] * 10 + ["." * 23 + "#"])
+
+
+def start_server():
+    server = subprocess.Popen(
+        [os.environ["PROGRAM"], "--listen", f"127.0.0.1:{PORT}", "--pictures-per-day", "2000"],
+        stdout=subprocess.PIPE,
+    )
+    assert server.stdout.readline().startswith(b"listening")
+    return server
+
+
+class Player:
+    def __init__(self, first_line):
+        self.socket = socket.create_connection(("127.0.0.1", PORT), timeout=60)
+        self.welcome = self.ask(first_line)
+
+    def send(self, text):
+        self.socket.sendall(f"{text}\r\n".encode())
+
+    def reply(self):
+        text = ""
+        while not text.endswith("\n> "):
+            part = self.socket.recv(1 << 16)
+            assert part, f"the server hung up after: {text}"
+            text += part.decode()
+        return text
+
+    def ask(self, text):
+        self.send(text)
+        return self.reply()
+
+    def hang(self, rows, place):
+        self.ask(f"draw {'x' * 40}\n{rows}\nend")
+        return self.ask(f"hang {place}")
+
+
+def any_spot():
+    return f"{chr(65 + random.randrange(25))}{random.randint(1, 13)}"
+
+
+def any_vantage():
+    return f"{any_spot()} {random.randrange(60)}"
+
+
+def timed(what, count, work):
+    began = time.monotonic()
+    result = work()
+    print(f"{what}: {(time.monotonic() - began) * 1000 / count:.1f} ms each")
+    return result
+
+
+def fill_wall(artist):
+    """Reserves many blanks, then claims most tiles, and then shares tiles up to the limit."""
+    assert "Hung" in artist.hang(SOLID, "A1 0 1 1")
+    replies = [artist.hang(CORNERS, any_vantage()) for _ in range(150)]
+    assert all("Hung" in reply for reply in replies)
+    replies = [artist.hang(SOLID, any_vantage()) for _ in range(150)]
+    assert "Refused: too few tiles" in replies[-1]
+
+    while "Hung" in (reply := artist.hang(SOLID, "A1 0 1 1")):
+        assert "0 fresh (#), 288 shared (=)" in reply
+    assert "holds 1000 pictures" in reply
+
+
+def corner_by_candle(player):
+    """The top left corner of the wall from A1, by a candle where the attendant is at moment 0."""
+    for line in ["go C2", "drop"]:
+        player.ask(line)
+    return [row[1:25].replace("*", "#") for row in player.ask("go A1").splitlines()[1:13]]
+
+
+def look_together(players):
+    for player in players:
+        player.send(f"go {any_spot()}")
+    assert all("You are at" in player.reply() for player in players)
+
+
+random.seed(1)
+server = start_server()
+try:
+    artist = Player("artist")
+    timed("hanging", 1000, lambda: fill_wall(artist))
+    artist.ask(f"draw Late\n{SOLID}\nend")
+    assert "would be refused" in timed("preview", 1, lambda: artist.ask("preview Y13 30"))
+
+    hunter = Player("hunter")
+    name_and_key = re.search(r"type: (.*)", hunter.welcome).group(1)
+    assert corner_by_candle(hunter) == SOLID.split()
+    finds = hunter.ask("list 981")
+    assert finds.count("A1 at moment 0 (1 finder)") == 20
+
+    crowd = [Player(f"visitor-{number}") for number in range(200)]
+    timed("looking", len(crowd), lambda: look_together(crowd))
+    assert "Of 201," in hunter.ask("map")
+
+    server.kill()
+    server.wait()
+    server = start_server()
+    hunter = Player(name_and_key)
+    assert hunter.ask("list 981").count("A1 at moment 0 (") == 20
+    assert corner_by_candle(hunter) == SOLID.split()
+
+    server.terminate()
+    assert server.wait(10) == 0
+finally:
+    server.kill()
