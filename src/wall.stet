@@ -79,6 +79,7 @@ fn Wall.set_tiles(edit self, frame: Frame, sight: Sight) -> List<Tile> {
 
   var tiles = List<Tile>()
   for at, is_dot in frame.drawing.ink {
+    // The marks that are done stay so, since each step respects all that came before it.
     invariant every done in 0..at { @shows(frame, done, sight) }
     invariant @respects(old self)
 
