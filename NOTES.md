@@ -13,4 +13,24 @@
 3. Nobody's later picture turns one of my tiles, or lights one of my blanks.
 4. A drawing is hung whole or refused whole, and a refusal leaves the wall untouched.
 5. A picture that I was told is hung, or that I found, is still so after a crash.
-6. Nobody is told my picture's spot and moment until they have seen it on the wall.
+6. Nobody is told my picture's spot and moment until they have found it.
+
+## Other rules
+- The moment is the second hand of the server's clock.
+- A visitor finds a picture when one flame, anyone's, lights nine tenths of its tiles while they
+  stand within a pace of its spot. From further off it's only a glimpse. Artists don't find their own.
+- A hunter's clue gives the distance to the spot in six bands, and how many of the tiles glint.
+- A picture's dots and blanks are protected for the attendant's flame alone. Candles may add glints.
+- Of other visitors' candles, only those at the three nearest spots light the wall.
+- A drawing's blanks are all the other cells of its rectangle, including any margin that was typed.
+- The server picks the place that lacks the fewest tiles, and then has the fewest stray glints.
+- A preview is no find, and costs no quota. Its marks can give away the shapes of hidden pictures.
+- A refused drawing stays in hand and costs no quota. Hanging it, or typing `draw`, clears it.
+- A new wall begins with six pictures by `the-founder`, a name that nobody can take.
+- A name is 1 to 16 of a-z, 0-9, - and _, in any case. A lost key can't be replaced, and keys travel
+  in the clear. A title is 1 to 40 printable ASCII characters.
+- Each visit starts at M13, with a lit candle and no drawing.
+- A bad name, a wrong key, a line over 256 bytes or 30 idle minutes ends a connection. A mistyped
+  command doesn't. Any input ends a `watch` or a `wait`.
+- The hall holds 1,000 pictures, 100,000 names and a million finds. An address may sign 500 names a
+  day. Its quota of pictures refills through the day, and a restart resets both quotas.
