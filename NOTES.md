@@ -30,7 +30,7 @@
 - A name is 1 to 16 of a-z, 0-9, - and _, in any case. A lost key can't be replaced, and keys travel
   in the clear. A title is 1 to 40 printable ASCII characters.
 - Each visit starts at M13, with a lit candle and no drawing.
-- A bad name, a wrong key, a line over 256 bytes or 30 idle minutes ends a connection. A mistyped
-  command doesn't. Any input ends a `watch` or a `wait`.
+- A bad name, a wrong key, a line over 256 bytes, a line left unfinished for a minute or 30 idle
+  minutes ends a connection. A mistyped command doesn't. Any input ends a `watch` or a `wait`.
 - The hall holds 1,000 pictures, 100,000 names and a million finds. An address may sign 500 names a
   day. Its quota of pictures refills through the day, and a restart resets both quotas.

@@ -1,7 +1,7 @@
 // These tests run the real main on a simulated network, disk and clock.
 import tasks
 import server/scenarios {
-  checkpoint, close, power_loss, send_sigterm, set_disk_fault, start, write_bytes,
+  checkpoint, close, power_loss, send_sigterm, set_disk_fault, start, wait, write_bytes,
   write_bytes_until,
 }
 
@@ -50,6 +50,145 @@ test "when three ask for one name at once, one gets it" {
   with_server(() => {
     replies = simulate(only: [], () => tasks.map_index(3, i => send("client-{i}", "ann")))
     expect replies.count(reply => reply.contains("Welcome, ann.")) == 1
+  })
+}
+
+test "a key is no use with another name, or with one that was never signed" {
+  with_server(() => {
+    key = copy enter("ann").words().list()[1]
+    _ = enter("bo")
+    reply = write_bytes("thief", "{each("bo", "cy", "the-founder")} {key}\n", 1s)
+    expect reply.bytes().ends_with("That isn't the key to that name. A name is one word.\n")
+      and reply.is_closed()
+  })
+}
+
+test "a name that can't be saved gets no key, and stays free" {
+  with_server(() => {
+    set_disk_fault(:full)
+    reply = write_bytes("first try", "ann\n", 10s)
+    expect reply.bytes().ends_with("The guest book can't be signed just now.\n")
+      and reply.is_closed()
+    set_disk_fault(:ok)
+    expect send("second try", "ann").contains("Welcome, ann.")
+  })
+}
+
+// ## Limits
+
+// Tries a new name on a connection of its own, and leaves.
+fn can_sign(name: Str) -> Bool {
+  reply = send(name, "{name}\nquit")
+  close(name)
+  if reply.contains("Welcome, {name}.") { return true }
+
+  expect reply.ends_with("Your address has signed too many names today.\n")
+  false
+}
+
+test "an address can sign 500 names a day, and its old names still work after that" {
+  set_time_limit(120s)
+  with_server(() => {
+    pass = enter("ann")
+    for number in 2..=500 { expect can_sign("guest-{number}") }
+    expect not can_sign("late")
+    expect send("ann again", pass).contains("Welcome back, ann.")
+
+    wait(23h + 50m)
+    expect not can_sign("late")
+    wait(20m)
+    expect can_sign("late")
+  })
+}
+
+// Hangs single dots on a new connection until the quota stops it, and returns how many were hung.
+fn use_up_quota(pass: Str) -> Int {
+  _ = send("artist", pass)
+  for hung in 0..10 {
+    draw("artist", "#")
+    reply = send("artist", "hang A1 0 1 1")
+    if reply == "Your address has hung its share of pictures for now.\n> " {
+      close("artist")
+      return hung
+    }
+
+    expect reply.contains("Hung")
+  }
+
+  panic("the quota never ran out")
+}
+
+test "a quota of three pictures regains one in eight hours, and never holds more than three" {
+  with_server(() => {
+    pass = enter("ann")
+    expect use_up_quota(pass) == 3
+    wait(7h + 55m, jumps: 10)
+    expect use_up_quota(pass) == 0
+    wait(10m, jumps: 10)
+    expect use_up_quota(pass) == 1
+    wait(72h, jumps: 10)
+    expect use_up_quota(pass) == 3
+
+    send_sigterm()
+    start([])
+    expect use_up_quota(pass) == 3
+  })
+}
+
+// Each place where a line is read: what to type to get there, a line that's welcome there, and the
+// end of the reply to that line.
+table Place | lead_in: Str         | line: Str | answer: Str {
+  door      | ""                   | "ann"     | "Type help.\n> "
+  prompt    | "ann\n"              | "dance"   | "I don't follow. Type help.\n> "
+  drawing   | "ann\ndraw Dot\n#\n" | "end"     | "preview M13 15\n> "
+}
+
+test "a line may have 256 bytes, and one more ends the connection" {
+  with_server(() => {
+    place = each(Place.all)
+    size = each(256, 257)
+    reply = write_bytes("ann", "{place.lead_in}{place.line.pad_end(size)}{each("\n", "\r\n")}", 10s)
+    expect reply.is_closed() == (size == 257)
+    expect reply.bytes()
+      .ends_with(if size == 256 { place.answer } else { "That line is too long. Goodbye.\n" })
+  })
+}
+
+test "a player may be silent for just under 30 minutes, and no longer" {
+  with_server(() => {
+    place = each(Place.all)
+    _ = write_bytes("ann", place.lead_in, 1s)
+    wait(29m + 50s, jumps: 10)
+    expect send("ann", place.line).ends_with(place.answer)
+
+    close("ann")
+    _ = write_bytes("bo", place.lead_in.replace("ann", "bo"), 1s)
+    wait(29m + 50s, jumps: 10)
+    reply = write_bytes("bo", "", 20s)
+    expect reply.bytes() == "Your candle has burned down. Goodbye.\n".bytes and reply.is_closed()
+  })
+}
+
+test "each line starts the 30 minutes again, even a row of a drawing, which gets no reply" {
+  with_server(() => {
+    _ = enter("ann")
+    for line in ["draw Slow", "#.", ".#"] {
+      _ = send("ann", line)
+      wait(20m, jumps: 10)
+    }
+
+    expect send("ann", "end\npreview A1 0").contains("#.\n.#\n")
+  })
+}
+
+test "a line that's begun has to be finished within a minute" {
+  with_server(() => {
+    _ = enter("ann")
+    expect write_bytes("ann", "dan", 55s).bytes().is_empty()
+    expect send("ann", "ce") == "I don't follow. Type help.\n> "
+
+    reply = write_bytes("ann", "dan", 65s)
+    expect reply.bytes() == "Your candle has burned down. Goodbye.\n".bytes and reply.is_closed()
   })
 }
 
