@@ -62,3 +62,43 @@ test "the list comes in pages" {
     "You have found 0 of 21. For clues to one, type: hunt NUMBER",
   ]
 }
+
+// The picture is meant for A1, so a walk along the front and down the far side passes every
+// distance.
+test "a clue's band changes after 1, 3, 6, 11 and 18 paces" {
+  var mosaic = Wall()
+  picture = mosaic.picture(mosaic.hang(design("###", "A1", 10)))
+  bands = [("burning", 2), ("hot", 2), ("warm", 3), ("cool", 5), ("cold", 7), ("freezing", 18)]
+  for paces, band in bands.flat_map(((word, width)) => List.filled(width, "{word}")) {
+    eye = Spot { across: min(paces, 24), back: max(paces - 24, 0) }
+    expect clue(picture, View(mosaic, eye, []))
+      == "Hunting \"Sample\": {band}. 0 of its 3 tiles glint.\n"
+  }
+}
+
+test "a picture in full light is found from just the spots where its clue is burning" {
+  var mosaic = Wall()
+  picture = mosaic.picture(mosaic.hang(design("###", "H7", 10)))
+  var burning = List<Text>()
+  for at in 0..325 {
+    eye = Spot { across: at % 25, back: at / 25 }
+    sight = view_from(mosaic, eye, spot("M2"))
+    is_burning = clue(picture, sight).contains("burning. 3 of its 3")
+    expect Finds().sightings(mosaic, sight, "bo").found.has(1) == is_burning
+    if clue(picture, View(mosaic, eye, [])).contains("burning") { burning.push("{eye}") }
+  }
+
+  expect burning.join(" ") == "H6 G7 H7 I7 H8"
+}
+
+test "two flames that each light half of a picture don't add up to a find" {
+  var mosaic = Wall()
+  (left, right) = (design("##", "H7", 10), design("##", "H7", 20, left: 40))
+  tiles = [left, right].flat_map(half => mosaic.picture(mosaic.hang(half)).tiles)
+  flames = [
+    Flame { bearer: :attendant, spot: spot("M2") },
+    Flame { bearer: :you, spot: spot("W2") },
+  ]
+  expect flames.all(flame => View(mosaic, spot("H7"), [flame]).most_lit(tiles) == 2)
+  expect View(mosaic, spot("H7"), flames).most_lit(tiles) == 2
+}

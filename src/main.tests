@@ -422,6 +422,20 @@ test "a friend's candle can show a picture, until the friend leaves" {
   })
 }
 
+test "where your candle and a friend's light one cell, it shows as yours" {
+  with_server(() => {
+    _ = enter("ann")
+    draw("ann", "####")
+    _ = send("ann", "hang H7 10 1 1\ngo M2")
+
+    _ = enter("bo")
+    _ = send("bo", "go M2\ndrop\ngo H7")
+    expect send_and_wait("bo", "wait 40").contains("\n|**** ")
+    expect send("bo", "snuff").contains("\n|.... ")
+    expect send_and_wait("bo", "wait 10").contains("\n|#### ")
+  })
+}
+
 test "one name in the hall twice at once finds a picture once" {
   with_server(() => {
     pass = enter("ann")
