@@ -355,6 +355,54 @@ test "a hunter feels the way to a picture, and learns its vantage only by seeing
   })
 }
 
+// Leaves Ann hunting the moon, with her candle where it will show once she goes to F6.
+fn stalk_the_moon() -> Text {
+  pass = enter("ann")
+  _ = send("ann", "go C9\ndrop\nhunt 2")
+  pass
+}
+
+test "a find that can't be saved doesn't give the vantage, and the hunt goes on" {
+  with_server(() => {
+    _ = stalk_the_moon()
+    set_disk_fault(:full)
+    reply = send("ann", "go F6")
+    expect reply.ends_with("your find may not have been saved. Look again later.\n> ")
+    expect not reply.contains("You found") and not reply.contains("moment 53")
+    expect send("ann", "list").contains(`2. "The moon" by the-founder: hidden (0 finders)`)
+    expect send("ann", "go F9").contains(`Hunting "The moon": hot.`)
+
+    set_disk_fault(:ok)
+    expect send("ann", "go F6").ends_with("F6 at moment 53!\n> ")
+    expect not send("ann", "go F9").contains("Hunting")
+  })
+}
+
+test "a find isn't in the list until it's on the disk" {
+  with_server(() => {
+    _ = send("twin", stalk_the_moon())
+    set_disk_fault(:slow(5s))
+    expect write_bytes("ann", "go F6\n", 1s).bytes().is_empty()
+    expect send("twin", "list").contains(`"The moon" by the-founder: hidden`)
+    expect write_bytes("ann", "", 20s).bytes().ends_with("F6 at moment 53!\n> ")
+    expect send("twin", "list").contains("F6 at moment 53 (1 finder)")
+  })
+}
+
+test "whatever fails, a find that was announced is kept" {
+  with_server(() => {
+    pass = stalk_the_moon()
+    reply = simulate(() => send("ann", "go F6"))
+
+    power_loss()
+    start([])
+    _ = send("ann again", pass)
+    list = send("ann again", "list")
+    expect list.contains("F6 at moment 53 (1 finder)")
+      or (list.contains(`"The moon" by the-founder: hidden (0`) and not reply.contains("moment 53"))
+  })
+}
+
 // ## Standing still
 
 // Sends a line, and reads on through pauses until the next prompt.

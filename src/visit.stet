@@ -158,28 +158,33 @@ fn Visit.glance(edit self, second: Second) -> Glance {
   saved = database.state()
   sight = View(saved.wall, @spot, flames)
   Sightings { found, glimpsed } = saved.finds.sightings(saved.wall, sight, @name)
-  if @quarry is some(number) and found.has(number) { @quarry = none }
 
   var notes = "Moment {second}. You are at {@spot}, your candle is {candle}, "
   notes.add("the attendant is at {hall.attendant(second)}.\n")
-  if @quarry is some(number) { notes.add(hunt.clue(saved.wall.picture(number), sight)) }
-  if not glimpsed.is_empty() { notes.add(hunt.glimpses(saved.wall, glimpsed)) }
+  if @quarry is some(number) and not found.has(number) {
+    notes.add(hunt.clue(saved.wall.picture(number), sight))
+  }
 
-  if not found.is_empty() { notes.add(record_finds(@name, found)) }
+  if not glimpsed.is_empty() { notes.add(hunt.glimpses(saved.wall, glimpsed)) }
+  if not found.is_empty() { notes.add(@record_finds(found)) }
   Glance { wall: sight.draw(), notes, has_find: not found.is_empty() }
 }
 
-fn record_finds(name: Name, numbers: [Int]) -> Text {
-  database.change(rules.no_caller(), (state, tx) => {
+// A hunt only ends once its find is saved.
+fn Visit.record_finds(edit self, numbers: [Int]) -> Text {
+  reply = database.change(rules.no_caller(), (state, tx) => {
     var news = ""
     for number in numbers {
-      state.finds.record(number, name, tx.now)
+      state.finds.record(number, @name, tx.now)
       news.add("You found {hunt.caption(number, state.wall.picture(number).design, true)}!\n")
     }
 
     news
   }) catch e {
     Log.line("can't save a find: {e}")
-    "You've seen a picture, but your find may not have been saved. Look again later.\n"
+    return "You've seen a picture, but your find may not have been saved. Look again later.\n"
   }
+
+  if @quarry is some(number) and numbers.has(number) { @quarry = none }
+  reply
 }
