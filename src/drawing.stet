@@ -43,8 +43,31 @@ pub fn Frame.cell(self, at: Int) -> Cell {
   require 0 <= at < @drawing.ink.size
   claim result % optics.columns == @left + at % @drawing.width
   claim result / optics.columns == @top + at / @drawing.width
+  claim every cell: Cell { (@place_of(cell) == at) == (cell == result) }
 
   (@top + at / @drawing.width) * optics.columns + @left + at % @drawing.width
+}
+
+// Which of the drawing's marks falls on a cell, or -1 if the cell is outside the frame.
+pub spec fn Frame.place_of(self, cell: Cell) -> Int {
+  opaque
+
+  claim -1 <= result < @drawing.ink.size
+  claim if result >= 0 {
+    (@top + result / @drawing.width) * 72 + @left + result % @drawing.width == cell
+  }
+
+  (column, row) = (cell % 72 - @left, cell / 72 - @top)
+  is_inside = 0 <= column < @drawing.width and 0 <= row < @drawing.height
+  if is_inside { row * @drawing.width + column } else { -1 }
+}
+
+pub spec fn Frame.has_dot(self, cell: Cell) -> Bool {
+  @place_of(cell) >= 0 and @drawing.ink[@place_of(cell)]
+}
+
+pub spec fn Frame.has_blank(self, cell: Cell) -> Bool {
+  @place_of(cell) >= 0 and not @drawing.ink[@place_of(cell)]
 }
 
 expect parse(["#.", " #  ", ""])

@@ -52,6 +52,22 @@ pub spec fn Patch.respects(self, was: Patch, cell: Cell) -> Bool {
     }
 }
 
+// Whether this is `was` with a dot added, at the cost of one tile if none glinted, or else of none.
+pub spec fn Patch.gained_dot(self, was: Patch, cell: Cell, sight: Sight) -> Bool {
+  opaque
+  @shines(cell, sight)
+    and @blanks == was.blanks
+    and @tilts.size == was.tilts.size + if was.shines(cell, sight) { 0 } else { 1 }
+}
+
+// Whether this is `was` with one blank reserved, and with just the same tiles.
+pub spec fn Patch.gained_blank(self, was: Patch, sight: Sight) -> Bool {
+  opaque
+  @tilts == was.tilts and every other: Sight {
+    @blanks.has(other) == (other == sight or was.blanks.has(other))
+  }
+}
+
 pub proof fn respect_carries_over(first: Patch, second: Patch, third: Patch, cell: Cell) {
   require second.respects(first, cell), third.respects(second, cell)
   claim third.respects(first, cell)
@@ -96,7 +112,7 @@ pub fn Patch.offer(self, cell: Cell, sight: Sight) -> Offer? {
 pub fn Patch.add_dot(edit self, cell: Cell, sight: Sight) -> Slot? {
   claim @respects(old self, cell) and @blanks == old @blanks
   claim if result is some(slot) {
-    @glints_at(cell, slot, sight) and @shines(cell, sight)
+    @glints_at(cell, slot, sight) and @shines(cell, sight) and @gained_dot(old self, cell, sight)
   } else {
     self == old self
   }
@@ -114,7 +130,7 @@ pub fn Patch.add_dot(edit self, cell: Cell, sight: Sight) -> Slot? {
 }
 
 pub fn Patch.add_blank(edit self, sight: Sight) {
-  claim @tilts == old @tilts and @blanks.has(sight)
+  claim @tilts == old @tilts and @blanks.has(sight) and @gained_blank(old self, sight)
   claim every cell: Cell { @respects(old self, cell) }
 
   if not @blanks.has(sight) { @blanks.push(sight) }

@@ -54,6 +54,31 @@ pub fn Wall.hang(edit self, design: Design) -> Int fails Refusal {
   // No earlier picture has a tile turned, or a blank lit.
   claim @respects(old self)
 
+  // The picture is stored under the next number, as it was designed and with its own tiles. No
+  // other picture is touched.
+  claim if succeeds {
+    result == old @pictures.size() + 1
+      and @pictures.differs_only_at(old @pictures, result)
+      and @pictures.row(result) is some(picture)
+      and picture.design == design
+      and @holds(picture)
+  }
+
+  // Each dot takes one tile at most, a blank takes none, and nothing changes outside the frame.
+  claim if succeeds {
+    every cell: Cell {
+      is_marked(@patch(cell), (old self).patch(cell), cell, frame, sight_of_design)
+    }
+  }
+
+  // So a picture never glints in its own blanks, or anywhere else but its dots, from any sight.
+  claim every cell: Cell {
+    every any_sight: Sight {
+      frame.has_dot(cell)
+        or @patch(cell).shines(cell, any_sight) == (old self).patch(cell).shines(cell, any_sight)
+    }
+  }
+
   if @pictures.size() >= max_pictures { fail Refusal.too_many_pictures }
 
   sight = design.vantage.sight()
@@ -75,13 +100,38 @@ fn Wall.has_tiles_for(self, frame: Frame, sight: Sight) -> Bool {
 
 fn Wall.set_tiles(edit self, frame: Frame, sight: Sight) -> List<Tile> {
   claim every at in 0..frame.drawing.ink.size { @shows(frame, at, sight) }
-  claim @respects(old self)
+  claim @respects(old self) and identical(@pictures, old @pictures)
+  claim every cell: Cell {
+    is_marked(@patch(cell), (old self).patch(cell), cell, frame, sight)
+  }
+
+  claim every cell: Cell {
+    result.count(tile => tile.cell == cell) == Int(frame.has_dot(cell))
+  }
+
+  claim every tile in result { @patch(tile.cell).glints_at(tile.cell, tile.slot, sight) }
 
   var tiles = List<Tile>()
   for at, is_dot in frame.drawing.ink {
     // The marks that are done stay so, since each step respects all that came before it.
     invariant every done in 0..at { @shows(frame, done, sight) }
     invariant @respects(old self)
+    invariant every cell: Cell {
+      if frame.place_of(cell) < at {
+        is_marked(@patch(cell), (old self).patch(cell), cell, frame, sight)
+      } else {
+        @patch(cell) == (old self).patch(cell)
+      }
+    }
+
+    invariant every cell: Cell {
+      tiles.count(tile => tile.cell == cell)
+        == Int(frame.has_dot(cell) and frame.place_of(cell) < at)
+    }
+
+    invariant every tile in tiles {
+      frame.place_of(tile.cell) < at and @patch(tile.cell).glints_at(tile.cell, tile.slot, sight)
+    }
 
     cell = frame.cell(at)
     var changed = @patch(cell)
@@ -110,4 +160,29 @@ spec fn Wall.shows(self, frame: Frame, at: Int, sight: Sight) -> Bool {
   } else {
     @patch(cell).blanks.has(sight)
   }
+}
+
+// Whether `now` is what the patch `was` should become when a drawing is hung.
+spec fn is_marked(now: Patch, was: Patch, cell: Cell, frame: Frame, sight: Sight) -> Bool {
+  if frame.has_dot(cell) {
+    now.gained_dot(was, cell, sight)
+  } else if frame.has_blank(cell) {
+    now.gained_blank(was, sight)
+  } else {
+    now == was
+  }
+}
+
+// Whether a picture lists one tile for each of its dots and no others, they all glint from its
+// vantage, and its blanks are reserved.
+pub spec fn Wall.holds(self, picture: Picture) -> Bool {
+  (frame, vantage) = (picture.design.frame, picture.design.vantage)
+  sight = Sight { eye: vantage.spot, flame: hall.attendant(vantage.second) }
+  (every cell: Cell {
+    picture.tiles.count(tile => tile.cell == cell) == Int(frame.has_dot(cell))
+  })
+    and (every tile in picture.tiles { @patch(tile.cell).glints_at(tile.cell, tile.slot, sight) })
+    and every cell: Cell {
+      if frame.has_blank(cell) { @patch(cell).blanks.has(sight) }
+    }
 }
