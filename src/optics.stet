@@ -1,5 +1,7 @@
 // Where the tiles are, and when one glints. It's all in whole numbers, so that a saved picture
 // glints in just the same way on every machine.
+part aiming
+
 import ./hall { Spot }
 
 // The wall is a grid of cells, each of which is one character on a player's screen.
@@ -86,15 +88,31 @@ pub fn glints(tile: Tile, tilt: Tilt, sight: Sight) -> Bool {
 
 // The tilt that faces midway between the flame and the eye.
 pub fn aim(tile: Tile, sight: Sight) -> Tilt {
+  claim reflects(tile.cell, tile.slot, result, sight)
+  claim is_within(result.right, 4_000) and is_within(result.up, 4_000)  // There's room for a nudge.
+  claim never panics
+
   to_flame = ray(tile, sight.flame, flame_height)
   to_eye = ray(tile, sight.eye, eye_height)
   flame_distance = dot(to_flame, to_flame).isqrt()
   eye_distance = dot(to_eye, to_eye).isqrt()
+  proof length_is_bounded(as_arrow(to_flame), flame_distance)
+  proof length_is_bounded(as_arrow(to_eye), eye_distance)
   depth = to_flame.z * eye_distance + to_eye.z * flame_distance
-  Tilt {
+  proof slope_is_bounded(to_flame.x, to_flame.z, eye_distance, to_eye.x, to_eye.z, flame_distance)
+  proof slope_is_bounded(to_flame.y, to_flame.z, eye_distance, to_eye.y, to_eye.z, flame_distance)
+  tilt = Tilt {
     right: out * (to_flame.x * eye_distance + to_eye.x * flame_distance) / depth,
     up: out * (to_flame.y * eye_distance + to_eye.y * flame_distance) / depth,
   }
+
+  proof midway_is_true(as_arrow(to_flame), as_arrow(to_eye), flame_distance, eye_distance, Arrow {
+    x: tilt.right,
+    y: tilt.up,
+    z: 1_000,
+  })
+
+  tilt
 }
 
 // ## What a glint is, for claims
