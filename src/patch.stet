@@ -38,6 +38,20 @@ pub spec fn Patch.shines(self, cell: Cell, sight: Sight) -> Bool {
   any slot in 0..@tilts.size { @glints_at(cell, slot, sight) }
 }
 
+// Whether a dot has to be accepted here: a tile glints already, or the next free one can be aimed
+// straight without lighting a blank. A nudge may find room in other cases too.
+pub spec fn Patch.has_room(self, cell: Cell, sight: Sight) -> Bool {
+  @shines(cell, sight)
+    or (@tilts.size < 18 and every blank in @blanks {
+      not optics.reflects(
+        cell,
+        @tilts.size,
+        optics.aim(Tile { cell, slot: @tilts.size }, sight),
+        blank,
+      )
+    })
+}
+
 // Whether the pictures that were in `was` are unharmed: their tiles haven't turned, their dots
 // still glint, and their blanks are still known and look as they did.
 pub spec fn Patch.respects(self, was: Patch, cell: Cell) -> Bool {
@@ -85,6 +99,8 @@ pub fn Patch.glinting_slots(self, cell: Cell, sight: Sight) -> List<Slot> {
 }
 
 pub fn Patch.offer(self, cell: Cell, sight: Sight) -> Offer? {
+  claim never panics
+  claim if @has_room(cell, sight) { result is not none }
   claim (result is some(:share(_))) == @shines(cell, sight)
   claim if result is some(:share(slot)) { @glints_at(cell, slot, sight) }
   claim if result is some(:turn(tilt)) {
@@ -110,6 +126,8 @@ pub fn Patch.offer(self, cell: Cell, sight: Sight) -> Offer? {
 
 // Returns the tile that makes the dot, or none if there's no offer.
 pub fn Patch.add_dot(edit self, cell: Cell, sight: Sight) -> Slot? {
+  claim never panics
+  claim (result is none) == ((old self).offer(cell, sight) is none)
   claim @respects(old self, cell) and @blanks == old @blanks
   claim if result is some(slot) {
     @glints_at(cell, slot, sight) and @shines(cell, sight) and @gained_dot(old self, cell, sight)

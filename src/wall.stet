@@ -46,6 +46,14 @@ pub fn Wall.hang(edit self, design: Design) -> Int fails Refusal {
   // A refusal leaves the wall untouched.
   claim if fails { identical(self, old self) }
 
+  // A drawing is accepted if there's room for each of its dots, up to the thousandth picture.
+  claim (fails :too_many_pictures) == (old @pictures.size() >= 1_000)
+  claim if fails :too_few_tiles {
+    any cell: Cell {
+      frame.has_dot(cell) and not @patch(cell).has_room(cell, sight_of_design)
+    }
+  }
+
   // Every dot glints from the artist's spot at the artist's moment, and every blank is reserved.
   claim if succeeds {
     every at in 0..frame.drawing.ink.size { @shows(frame, at, sight_of_design) }
@@ -90,6 +98,8 @@ pub fn Wall.hang(edit self, design: Design) -> Int fails Refusal {
 }
 
 fn Wall.has_tiles_for(self, frame: Frame, sight: Sight) -> Bool {
+  claim result == @has_offers(frame, sight)
+
   for at, is_dot in frame.drawing.ink {
     cell = frame.cell(at)
     if is_dot and @patch(cell).offer(cell, sight) is none { return false }
@@ -99,6 +109,7 @@ fn Wall.has_tiles_for(self, frame: Frame, sight: Sight) -> Bool {
 }
 
 fn Wall.set_tiles(edit self, frame: Frame, sight: Sight) -> List<Tile> {
+  proved require @has_offers(frame, sight)
   claim every at in 0..frame.drawing.ink.size { @shows(frame, at, sight) }
   claim @respects(old self) and identical(@pictures, old @pictures)
   claim every cell: Cell {
@@ -136,6 +147,8 @@ fn Wall.set_tiles(edit self, frame: Frame, sight: Sight) -> List<Tile> {
     cell = frame.cell(at)
     var changed = @patch(cell)
     if is_dot {
+      // So the panic is never reached.
+      prove changed.offer(cell, sight) is not none
       slot = changed.add_dot(cell, sight) else panic("each dot had an offer, in a cell of its own")
       tiles.push(Tile { cell, slot })
     } else {
@@ -147,6 +160,12 @@ fn Wall.set_tiles(edit self, frame: Frame, sight: Sight) -> List<Tile> {
   }
 
   tiles
+}
+
+spec fn Wall.has_offers(self, frame: Frame, sight: Sight) -> Bool {
+  every cell: Cell {
+    if frame.has_dot(cell) { @patch(cell).offer(cell, sight) is not none }
+  }
 }
 
 spec fn Wall.respects(self, was: Wall) -> Bool {
