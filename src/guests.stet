@@ -30,3 +30,8 @@ pub fn GuestBook.admits(self, name: Name, key: Str) -> Bool {
   guest = @guests.get(name) else return false
   sha256.constant_time_eq(guest.key_hash, sha256.sha256(key))
 }
+
+// `before` has to be a copy from earlier in the same change.
+pub fn GuestBook.keeps_all_of(self, before: GuestBook) -> Bool {
+  @guests.all_old_rows(before.guests, _ => false)
+}

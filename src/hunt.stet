@@ -21,6 +21,11 @@ pub fn Finds.record(edit self, number: Int, name: Name, at: Moment) {
   if not @finds.has((number, name)) { @finds.insert((number, name), Find { at }) }
 }
 
+// `before` has to be a copy from earlier in the same change.
+pub fn Finds.keeps_all_of(self, before: Finds) -> Bool {
+  @finds.all_old_rows(before.finds, _ => false)
+}
+
 pub fn Finds.is_known_to(self, name: Name, number: Int, design: Design) -> Bool {
   design.artist == name or @finds.has((number, name))
 }

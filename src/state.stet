@@ -4,6 +4,8 @@ import server/store
 import ./founders
 import ./guests { GuestBook }
 import ./hunt { Finds }
+import ./optics { Cell, Tile }
+import ./patch { Patch }
 import ./wall { Wall }
 
 pub data State { guest_book: GuestBook = GuestBook(), wall: Wall = Wall(), finds: Finds = Finds() }
@@ -21,9 +23,30 @@ pub State is saved_state.Stored {
 
     tx.guard_rule("a claimed tile is never turned", tiles_stay)
 
+    blanks_stay = after.wall.patches.all_changes(before.wall.patches, (key, was, now) => {
+      earlier = was else return true
+      now is some(later) and Cell.of(key) is some(cell) and keeps_blanks(earlier, later, cell)
+    })
+
+    tx.guard_rule("a reserved blank is never given up or lit", blanks_stay)
+
     pictures_stay = after.wall.pictures.all_old_rows(before.wall.pictures, _ => false)
     tx.guard_rule("a picture is never changed or taken down", pictures_stay)
+
+    tx.guard_rule("a find is never changed or lost", after.finds.keeps_all_of(before.finds))
+    tx.guard_rule("a name never loses its key", after.guest_book.keeps_all_of(before.guest_book))
   }
+}
+
+// Only the newly claimed tiles are tried, since another rule says that the rest haven't turned.
+fn keeps_blanks(earlier: Patch, later: Patch, cell: Cell) -> Bool {
+  if later.blanks.first_items(earlier.blanks.size) != earlier.blanks { return false }
+  for slot in earlier.tilts.size..later.tilts.size {
+    tile = Tile { cell, slot }
+    if earlier.blanks.any(blank => optics.glints(tile, later.tilts[slot], blank)) { return false }
+  }
+
+  true
 }
 
 // Hangs the first pictures on an empty wall.
