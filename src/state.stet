@@ -31,12 +31,26 @@ pub State is saved_state.Stored {
     tx.guard_rule("a reserved blank is never given up or lit", blanks_stay)
 
     pictures_stay = after.wall.pictures.all_old_rows(before.wall.pictures, _ => false)
-    tx.guard_rule("a picture is never changed or taken down", pictures_stay)
+    kept_pictures = tx.keeps_rule("a picture is never changed or taken down", pictures_stay)
+    proved require kept_pictures
 
-    tx.guard_rule("a find is never changed or lost", after.finds.keeps_all_of(before.finds))
-    tx.guard_rule("a name never loses its key", after.guest_book.keeps_all_of(before.guest_book))
+    finds_stay = after.finds.keeps_all_of(before.finds)
+    kept_finds = tx.keeps_rule("a find is never changed or lost", finds_stay)
+    proved require kept_finds
+
+    keys_stay = after.guest_book.keeps_all_of(before.guest_book)
+    kept_keys = tx.keeps_rule("a name never loses its key", keys_stay)
+    proved require kept_keys
+
+    // Only tests skip the proof, to break a rule on purpose.
+    if not tx.skips_proof {
+      proved require after.wall.respects(before.wall)
+      proved require if before.wall.is_sound() { after.wall.is_sound() }
+    }
   }
 }
+
+pub proof fn new_wall_is_sound() { claim State {}.wall.is_sound() }
 
 // Only the newly claimed tiles are tried, since another rule says that the rest haven't turned.
 fn keeps_blanks(earlier: Patch, later: Patch, cell: Cell) -> Bool {
@@ -51,8 +65,16 @@ fn keeps_blanks(earlier: Patch, later: Patch, cell: Cell) -> Bool {
 
 // Hangs the first pictures on an empty wall.
 pub fn State.found_hall(edit self, founder_key: Str) {
+  claim @wall.respects(old @wall)
+  claim if (old @wall).is_sound() { @wall.is_sound() }
+
   _ = @guest_book.sign(founders.artist, founder_key)
   for design in founders.designs() {
+    invariant @wall.respects(old @wall)
+    invariant if (old @wall).is_sound() { @wall.is_sound() }
+
+    spec was = @wall
     _ = @wall.hang(design) catch refusal { panic("{design.title} was refused: {refusal}") }
+    proof wall.respect_carries_over(old @wall, was, @wall)
   }
 }

@@ -72,6 +72,8 @@ pub fn Wall.hang(edit self, design: Design) -> Int fails Refusal {
       and @holds(picture)
   }
 
+  claim if (old self).is_sound() { @is_sound() }
+
   // Each dot takes one tile at most, a blank takes none, and nothing changes outside the frame.
   claim if succeeds {
     every cell: Cell {
@@ -168,8 +170,17 @@ spec fn Wall.has_offers(self, frame: Frame, sight: Sight) -> Bool {
   }
 }
 
-spec fn Wall.respects(self, was: Wall) -> Bool {
+pub spec fn Wall.respects(self, was: Wall) -> Bool {
   every cell: Cell { @patch(cell).respects(was.patch(cell), cell) }
+}
+
+pub proof fn respect_carries_over(first: Wall, second: Wall, third: Wall) {
+  require second.respects(first), third.respects(second)
+  claim third.respects(first)
+
+  prove every cell: Cell { third.patch(cell).respects(first.patch(cell), cell) } by {
+    patch.respect_carries_over(first.patch(cell), second.patch(cell), third.patch(cell), cell)
+  }
 }
 
 spec fn Wall.shows(self, frame: Frame, at: Int, sight: Sight) -> Bool {
@@ -204,4 +215,12 @@ pub spec fn Wall.holds(self, picture: Picture) -> Bool {
     and every cell: Cell {
       if frame.has_blank(cell) { @patch(cell).blanks.has(sight) }
     }
+}
+
+// Whether the pictures are numbered from 1 with no gaps, and the wall holds every one.
+pub spec fn Wall.is_sound(self) -> Bool {
+  every number: Int {
+    (@pictures.row(number) is not none) == (1 <= number <= @pictures.size())
+      and if @pictures.row(number) is some(picture) { @holds(picture) }
+  }
 }
