@@ -43,8 +43,8 @@ fn summary(proposal: Proposal) -> Text {
     + "{proposal.count(:lacking)} without a tile (X), {proposal.count(:stray)} stray (?).\n"
 }
 
-pub fn preview(work: Sketch, placement: Placement) -> Text {
-  proposal = propose(database.state().wall, work, placement)
+pub fn preview(mosaic: Wall, work: Sketch, placement: Placement) -> Text {
+  proposal = propose(mosaic, work, placement)
   if proposal.count(:lacking) > 0 { return summary(proposal) + "It would be refused.\n" }
 
   (vantage, frame) = (placement.vantage, proposal.frame)
@@ -74,22 +74,27 @@ pub fn hang(artist: Name, work: Sketch, placement: Placement, quota: Quota) -> T
   reply
 }
 
-fn save(artist: Name, work: Sketch, placement: Placement) -> Text {
-  database.change(rules.no_caller(), (state, _) => {
-    proposal = propose(state.wall, work, placement)
-    design = Design { title: work.title, artist, vantage: placement.vantage, frame: proposal.frame }
-    number = state.wall.hang(design) catch refusal {
-      reason = match refusal {
-        :too_few_tiles => "{summary(proposal)}Refused: too few tiles. Try another spot or moment."
-        :too_many_pictures => "Refused: the wall holds {wall.max_pictures} pictures already."
-      }
-
-      fail Complaint { text: "{reason} The wall is untouched." }
+// Returns the whole reply. A refusal is a Complaint.
+pub fn hang_on(edit mosaic: Wall, artist: Name, work: Sketch, placement: Placement) -> Text {
+  proposal = propose(mosaic, work, placement)
+  design = Design { title: work.title, artist, vantage: placement.vantage, frame: proposal.frame }
+  number = mosaic.hang(design) catch refusal {
+    reason = match refusal {
+      :too_few_tiles => "{summary(proposal)}Refused: too few tiles. Try another spot or moment."
+      :too_many_pictures => "Refused: the wall holds {wall.max_pictures} pictures already."
     }
 
-    summary(proposal)
-      + "Hung as picture {number}, to be seen from {placement.vantage.describe()}.\n"
-  }) catch error.Error(failure) {
+    fail Complaint { text: "{reason} The wall is untouched." }
+  }
+
+  summary(proposal) + "Hung as picture {number}, to be seen from {placement.vantage.describe()}.\n"
+}
+
+fn save(artist: Name, work: Sketch, placement: Placement) -> Text {
+  database.change(
+    rules.no_caller(),
+    (state, _) => hang_on(edit state.wall, artist, work, placement),
+  ) catch error.Error(failure) {
     Log.line("can't save a picture: {failure}")
     fail Complaint {
       text: if failure.had_no_effect() {

@@ -6,14 +6,12 @@ import ./drawing
 import ./floor_plan
 import ./guests { Name }
 import ./hall { Second, Spot }
-import ./hunt { Sightings }
+import ./hunt
+import ./looking { Candle, Glance, Onlooker }
 import ./protocol { Command, Complaint }
 import ./state { database }
 import ./studio { Quota, Sketch }
 import ./ticker { Ticker }
-import ./view { Flame, View }
-
-type Candle = carried | standing(Spot) | out
 
 pub type Visit {
   name: Name,
@@ -53,7 +51,7 @@ pub fn Visit.run(edit self, edit connection: listener.Connection, command: Comma
     }
     :hunt(number) => @hunt(number)
     :draw(title) => @draw(edit connection, title)
-    :preview(placement) => studio.preview(@current_sketch(), placement)
+    :preview(placement) => studio.preview(database.state().wall, @current_sketch(), placement)
     :hang(placement) => {
       reply = studio.hang(@name, @current_sketch(), placement, @quota)
       @sketch = none
@@ -88,16 +86,8 @@ fn Visit.current_sketch(self) -> Sketch {
 fn Visit.move(edit self, spot: Spot, candle: Candle) -> Text {
   @spot = spot
   @candle = candle
-  @presence.show(Figure { name: @name, spot, flame: @flame() })
+  @presence.show(Figure { name: @name, spot, flame: candle.flame(spot) })
   @look()
-}
-
-fn Visit.flame(self) -> Spot? {
-  match @candle {
-    :carried => @spot
-    :standing(spot) => spot
-    :out => none
-  }
 }
 
 fn Visit.hunt(edit self, number: Int?) -> Text {
@@ -114,7 +104,7 @@ fn Visit.watch(edit self, edit connection: listener.Connection) -> Text {
   var clock = Ticker(), last_shown = ""
   for _ in 0..hall.circuit_seconds {
     seen = @glance(clock.second)
-    if seen.has_find { return seen.text() }
+    if not seen.found.is_empty() { return seen.text() }
     if seen.wall != last_shown {
       connection.send("{seen.text()}Watching. Press Enter to stop.\n")
     }
@@ -138,36 +128,14 @@ fn Visit.wait(edit self, edit connection: listener.Connection, second: Second) -
 
 pub fn Visit.look(edit self) -> Text { @glance(hall.second_at(Clock.now())).text() }
 
-data Glance { wall: Text, notes: Text, has_find: Bool }
-
-fn Glance.text(self) -> Text { @wall + @notes }
-
+// Looks at the wall, and saves any finds.
 fn Visit.glance(edit self, second: Second) -> Glance {
-  var flames: List<Flame> = [Flame { bearer: :attendant, spot: hall.attendant(second) }]
-  if @flame() is some(spot) { flames.push(Flame { bearer: :you, spot }) }
-  for spot in crowd.flames_near(@presence.others(), @spot) {
-    flames.push(Flame { bearer: :other, spot })
-  }
-
-  candle = match @candle {
-    :carried => "in hand"
-    :standing(spot) => "at {spot}"
-    :out => "out"
-  }
-
+  onlooker = Onlooker { name: @name, spot: @spot, candle: @candle, quarry: @quarry }
+  other_flames = crowd.flames_near(@presence.others(), @spot)
   saved = database.state()
-  sight = View(saved.wall, @spot, flames)
-  Sightings { found, glimpsed } = saved.finds.sightings(saved.wall, sight, @name)
-
-  var notes = "Moment {second}. You are at {@spot}, your candle is {candle}, "
-  notes.add("the attendant is at {hall.attendant(second)}.\n")
-  if @quarry is some(number) and not found.has(number) {
-    notes.add(hunt.clue(saved.wall.picture(number), sight))
-  }
-
-  if not glimpsed.is_empty() { notes.add(hunt.glimpses(saved.wall, glimpsed)) }
-  if not found.is_empty() { notes.add(@record_finds(found)) }
-  Glance { wall: sight.draw(), notes, has_find: not found.is_empty() }
+  var seen = looking.glance(saved.wall, saved.finds, onlooker, other_flames, second)
+  if not seen.found.is_empty() { seen.notes.add(@record_finds(seen.found)) }
+  seen
 }
 
 // A hunt only ends once its find is saved.
