@@ -2,6 +2,7 @@
 import ./guests { Name }
 import ./hall { Second, Spot }
 import ./hunt { Finds, Sightings }
+import ./optics { Cell, Sight }
 import ./view { Flame, View }
 import ./wall { Wall }
 
@@ -25,7 +26,20 @@ pub data Glance { wall: Text, notes: Text, found: List<Int> }
 pub fn Glance.text(self) -> Text { @wall + @notes }
 
 pub fn glance(mosaic: Wall, finds: Finds, you: Onlooker, others: [Spot], second: Second) -> Glance {
-  sight = View(mosaic, you.spot, flames(you, others, second))
+  // A cell has a mark just when one of its tiles reflects that flame to you.
+  claim every cell: Cell {
+    result.wall.bytes.get(view.place_on_screen(cell))
+      == true_mark(mosaic, you, others, second, cell)
+  }
+
+  burning = flames(you, others, second)
+  sight = View(mosaic, you.spot, burning)
+  prove every cell: Cell {
+    sight.mark(cell).bytes[0] == true_mark(mosaic, you, others, second, cell)
+  } by {
+    view.marks_are_true(sight, mosaic, burning, cell)
+  }
+
   Sightings { found, glimpsed } = finds.sightings(mosaic, sight, you.name)
 
   var notes = whereabouts(you, second)
@@ -52,4 +66,12 @@ fn whereabouts(you: Onlooker, second: Second) -> Text {
 
   "Moment {second}. You are at {you.spot}, your candle is {candle}, "
     + "the attendant is at {hall.attendant(second)}.\n"
+}
+
+spec fn true_mark(mosaic: Wall, you: Onlooker, others: [Spot], second: Second, cell: Cell) -> u8 {
+  (tiles, eye) = (mosaic.patch(cell), you.spot)
+  if tiles.shines(cell, Sight { eye, flame: hall.attendant(second) }) { return '#' }
+  if you.candle is :carried and tiles.shines(cell, Sight { eye, flame: eye }) { return '*' }
+  if you.candle is :standing(flame) and tiles.shines(cell, Sight { eye, flame }) { return '*' }
+  if any flame in others { tiles.shines(cell, Sight { eye, flame }) } { '.' } else { ' ' }
 }
