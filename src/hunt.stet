@@ -1,6 +1,7 @@
 // Who has found which picture, and what a hunter may be told about the rest.
 import server/store
 import ./guests { Name }
+import ./hall { Spot }
 import ./view { View }
 import ./wall { Design, Picture, Wall }
 
@@ -39,20 +40,39 @@ fn is_seen(picture: Picture, sight: View) -> Bool {
 // the floor. To find it, a visitor has to track down the place that its artist meant.
 pub data Sightings { found: List<Int> = [], glimpsed: List<Int> = [] }
 
-// The pictures in sight that this visitor doesn't know yet.
-pub fn Finds.sightings(self, mosaic: Wall, sight: View, name: Name) -> Sightings {
-  var seen = Sightings {}
-  for row in mosaic.pictures.all() {
-    (number, picture) = (row.key(), row.value())
-    if not is_seen(picture, sight) or @is_known_to(name, number, picture.design) { continue }
-    if sight.eye.paces_to(picture.design.vantage.spot) <= finding_paces {
-      seen.found.push(number)
-    } else {
-      seen.glimpsed.push(number)
-    }
+type Sighting = found | glimpsed | nothing_new
+
+fn Finds.sighting(self, number: Int, picture: Picture, sight: View, name: Name) -> Sighting {
+  claim result == @due_sighting(number, picture, sight, name)
+
+  if not is_seen(picture, sight) or @is_known_to(name, number, picture.design) {
+    return :nothing_new
   }
 
-  seen
+  if sight.eye.paces_to(picture.design.vantage.spot) <= finding_paces { :found } else { :glimpsed }
+}
+
+// The pictures in sight that this visitor doesn't know yet.
+pub fn Finds.sightings(self, mosaic: Wall, sight: View, name: Name) -> Sightings {
+  claim result.found
+    == mosaic.numbers().filter(number => @due_at(number, mosaic, sight, name) == some(:found))
+  claim result.glimpsed
+    == mosaic.numbers().filter(number => @due_at(number, mosaic, sight, name) == some(:glimpsed))
+  claim every number: Int {
+    result.found.has(number)
+      == (1 <= number <= mosaic.pictures.size()
+        and @due_at(number, mosaic, sight, name) == some(:found))
+  }
+
+  numbers = mosaic.numbers()
+  seen = numbers.map(
+    number => mosaic.pictures.read(number, picture => @sighting(number, picture, sight, name))
+  )
+  prove every number in numbers { seen[number - 1] == @due_at(number, mosaic, sight, name) }
+  Sightings {
+    found: numbers.filter(number => seen[number - 1] == some(:found)),
+    glimpsed: numbers.filter(number => seen[number - 1] == some(:glimpsed)),
+  }
 }
 
 pub fn glimpses(mosaic: Wall, numbers: [Int]) -> Text {
@@ -99,4 +119,36 @@ table warmth(paces: Int) -> Str {
 pub fn clue(picture: Picture, sight: View) -> Text {
   "Hunting \"{picture.design.title}\": {warmth(sight.eye.paces_to(picture.design.vantage.spot))}. "
     + "{sight.most_lit(picture.tiles)} of its {picture.tiles.size} tiles glint.\n"
+}
+
+// ## For claims
+
+// Whether this visitor has neither drawn the picture nor found it.
+pub spec fn Finds.hides(self, name: Name, number: Int, picture: Picture) -> Bool {
+  picture.design.artist != name and @finds.row((number, name)) is none
+}
+
+pub spec fn paces_between(one: Spot, other: Spot) -> Int {
+  max(one.across - other.across, other.across - one.across)
+    + max(one.back - other.back, other.back - one.back)
+}
+
+// A find takes nine tenths of the tiles, and a pace at most. From further off it's a glimpse.
+spec fn Finds.due_sighting(
+  self,
+  number: Int,
+  picture: Picture,
+  sight: View,
+  name: Name,
+) -> Sighting {
+  if not @hides(name, number, picture)
+      or sight.most_lit(picture.tiles) * 10 < picture.tiles.size * 9 {
+    return :nothing_new
+  }
+
+  if paces_between(sight.eye, picture.design.vantage.spot) <= 1 { :found } else { :glimpsed }
+}
+
+spec fn Finds.due_at(self, number: Int, mosaic: Wall, sight: View, name: Name) -> Sighting? {
+  @due_sighting(number, try mosaic.pictures.row(number), sight, name)
 }

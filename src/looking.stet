@@ -32,12 +32,35 @@ pub fn glance(mosaic: Wall, finds: Finds, you: Onlooker, others: [Spot], second:
       == true_mark(mosaic, you, others, second, cell)
   }
 
+  // No picture is hidden for good. Whoever looks from its spot at its moment finds it.
+  claim every number: Int {
+    if mosaic.is_sound()
+        and mosaic.pictures.row(number) is some(picture)
+        and picture.design.vantage.spot == you.spot
+        and picture.design.vantage.second == second {
+      result.found.has(number) == finds.hides(you.name, number, picture)
+    }
+  }
+
   burning = flames(you, others, second)
   sight = View(mosaic, you.spot, burning)
   prove every cell: Cell {
     sight.mark(cell).bytes[0] == true_mark(mosaic, you, others, second, cell)
   } by {
     view.marks_are_true(sight, mosaic, burning, cell)
+  }
+
+  prove every number: Int {
+    if mosaic.is_sound()
+        and mosaic.pictures.row(number) is some(picture)
+        and picture.design.vantage.spot == you.spot
+        and picture.design.vantage.second == second {
+      sight.most_lit(picture.tiles) == picture.tiles.size
+    }
+  } by {
+    if mosaic.pictures.row(number) is some(picture) {
+      view.all_count_as_lit(sight, mosaic, burning, burning[0], picture.tiles)
+    }
   }
 
   Sightings { found, glimpsed } = finds.sightings(mosaic, sight, you.name)

@@ -44,6 +44,7 @@ fn Gleam.lit(self, tiles: [Tile]) -> Size { tiles.count(tile => @slots[tile.cell
 
 // The most of these tiles that any one flame lights.
 pub fn View.most_lit(self, tiles: [Tile]) -> Size {
+  claim never panics
   claim result <= tiles.size and every gleam in @gleams { result >= gleam.lit(tiles) }
   claim result == 0 or any gleam in @gleams { result == gleam.lit(tiles) }
 

@@ -36,6 +36,13 @@ pub fn Wall.picture(self, number: Int) -> Picture {
   @pictures.get(number) else panic("a picture is never taken down")
 }
 
+pub fn Wall.numbers(self) -> List<Int> {
+  claim result == range_list(1, @pictures.size() + 1)
+  claim every number: Int { result.has(number) == (1 <= number <= @pictures.size()) }
+
+  List.filled_by(@pictures.size(), index => index + 1)
+}
+
 pub type Refusal = too_few_tiles | too_many_pictures
 
 // Returns the picture's number.
