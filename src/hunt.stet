@@ -1,4 +1,6 @@
 // Who has found which picture, and what a hunter may be told about the rest.
+part hunt_secrets
+
 import server/store
 import ./guests { Name }
 import ./hall { Spot }
@@ -93,17 +95,36 @@ pub proof fn caption_keeps_the_secret(number: Int, one: Design, other: Design) {
 }
 
 pub fn Finds.list(self, mosaic: Wall, name: Name, first: Int) -> Text {
+  numbers = mosaic.numbers()
+  @list_page(@entries(mosaic, name, page(numbers, first)), numbers, name, first)
+}
+
+fn page(numbers: [Int], first: Int) -> List<Int> {
+  numbers.filter(number => first <= number and number - page_size < first)
+}
+
+fn Finds.entries(self, mosaic: Wall, name: Name, numbers: [Int]) -> List<Text?> {
+  claim result.size == numbers.size
+  claim every at, number in numbers { result[at] == @entry(mosaic, name, number) }
+
+  numbers.map(number => @entry(mosaic, name, number))
+}
+
+fn Finds.entry(self, mosaic: Wall, name: Name, number: Int) -> Text? {
+  design = (try mosaic.pictures.get(number)).design
+  caption(number, design, @is_known_to(name, number, design))
+    + " ({@finds.count_under(number).with_noun("finder", "finders")})\n"
+}
+
+fn Finds.list_page(self, entries: [Text?], numbers: [Int], name: Name, first: Int) -> Text {
   var text = ""
-  for row in mosaic.pictures.all().from(first).limit(page_size) {
-    (number, design) = (row.key(), row.value().design)
-    text.add(caption(number, design, @is_known_to(name, number, design)))
-    text.add(" ({@finds.count_under(number).with_noun("finder", "finders")})\n")
+  for entry in entries {
+    text.add(entry else panic("pictures are numbered with no gaps"))
   }
 
-  total = mosaic.pictures.size()
-  found = mosaic.pictures.all().keys().count(number => @finds.has((number, name)))
-  text.add("You have found {found} of {total}. For clues to one, type: hunt NUMBER\n")
-  if first + page_size <= total { text.add("For more, type: list {first + page_size}\n") }
+  found = numbers.count(number => @finds.has((number, name)))
+  text.add("You have found {found} of {numbers.size}. For clues to one, type: hunt NUMBER\n")
+  if first + page_size <= numbers.size { text.add("For more, type: list {first + page_size}\n") }
   text
 }
 

@@ -74,7 +74,7 @@ pub fn glance(mosaic: Wall, finds: Finds, you: Onlooker, others: [Spot], second:
   Glance { wall: sight.draw(), notes, found }
 }
 
-fn flames(you: Onlooker, others: [Spot], second: Second) -> List<Flame> {
+pub fn flames(you: Onlooker, others: [Spot], second: Second) -> List<Flame> {
   var burning: List<Flame> = [Flame { bearer: :attendant, spot: hall.attendant(second) }]
   if you.candle.flame(you.spot) is some(spot) { burning.push(Flame { bearer: :you, spot }) }
   burning + others.map(spot => Flame { bearer: :other, spot })

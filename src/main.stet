@@ -10,6 +10,7 @@ import server/rules
 import server/saved_state
 import ./crowd
 import ./guests
+import ./secrecy
 import ./state { database }
 import ./talk
 

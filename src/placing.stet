@@ -2,7 +2,8 @@
 // the last word.
 import ./drawing { Drawing, Frame }
 import ./hall
-import ./optics { Sight }
+import ./optics { Cell, Sight }
+import ./patch { Patch }
 import ./wall { Vantage, Wall }
 
 // What would become of one character of a drawing.
@@ -25,11 +26,23 @@ pub fn Proposal.draw(self) -> Text {
 
 // What a dot would become in each cell of the wall.
 fn survey(mosaic: Wall, sight: Sight) -> List<Outcome> {
-  List.filled_by(optics.cell_count, cell => match mosaic.patch(cell).offer(cell, sight) {
-    some(:turn(_)) => Outcome.fresh
-    some(:share(_)) => Outcome.shared
-    none => Outcome.lacking
-  })
+  claim result.size == optics.cell_count
+  claim every cell: Cell { result[cell] == outcome_of(mosaic.patch(cell), cell, sight) }
+
+  List.filled_by(optics.cell_count, cell => outcome_of(mosaic.patch(cell), cell, sight))
+}
+
+fn outcome_of(tiles: Patch, cell: Cell, sight: Sight) -> Outcome {
+  claim never panics
+
+  // A preview's = and ? are in just the cells that would glint for a visitor who looked.
+  claim (result is :shared) == tiles.shines(cell, sight)
+
+  match tiles.offer(cell, sight) {
+    some(:turn(_)) => :fresh
+    some(:share(_)) => :shared
+    none => :lacking
+  }
 }
 
 fn foresee(surveyed: [Outcome], frame: Frame) -> Proposal {
@@ -45,10 +58,13 @@ pub fn at(mosaic: Wall, frame: Frame, vantage: Vantage) -> Proposal {
   foresee(survey(mosaic, vantage.sight()), frame)
 }
 
+pub fn anywhere(mosaic: Wall, sketch: Drawing, vantage: Vantage) -> Proposal {
+  best_place(survey(mosaic, vantage.sight()), sketch, vantage)
+}
+
 // Tries every place. The best lacks the fewest tiles, and then has the fewest strays. Among those,
 // the wall is read as a map of the floor, which spreads the pictures out.
-pub fn anywhere(mosaic: Wall, sketch: Drawing, vantage: Vantage) -> Proposal {
-  surveyed = survey(mosaic, vantage.sight())
+fn best_place(surveyed: [Outcome], sketch: Drawing, vantage: Vantage) -> Proposal {
   (last_left, last_top) = (optics.columns - sketch.width, optics.rows - sketch.height)
   home_left = last_left * vantage.spot.across / (hall.paces_across - 1)
   home_top = last_top * vantage.spot.back / (hall.paces_back - 1)
@@ -64,4 +80,9 @@ pub fn anywhere(mosaic: Wall, sketch: Drawing, vantage: Vantage) -> Proposal {
 
   (_, _, _, left, top) = ranks.min() else panic("the wall is larger than any drawing")
   foresee(surveyed, sketch.framed_at(left, top) else panic("it's on the wall"))
+}
+
+pub proof fn reads_only_tiles(one: Wall, other: Wall, vantage: Vantage) {
+  require identical(one.patches, other.patches)
+  claim survey(one, vantage.sight()) == survey(other, vantage.sight())
 }

@@ -167,3 +167,8 @@ pub proof fn all_count_as_lit(
     prove every tile in tiles { gleam.slots[tile.cell].has(tile.slot) }
   }
 }
+
+pub proof fn reads_only_tiles(one: Wall, other: Wall, eye: Spot, flames: [Flame]) {
+  require identical(one.patches, other.patches)
+  claim View(one, eye, flames) == View(other, eye, flames)
+}

@@ -55,6 +55,8 @@ pub fn Wall.hang(edit self, design: Design) -> Int fails Refusal {
 
   // A drawing is accepted if there's room for each of its dots, up to the thousandth picture.
   claim (fails :too_many_pictures) == (old @pictures.size() >= 1_000)
+  claim fails
+    == (old @pictures.size() >= 1_000 or not (old self).has_offers(frame, sight_of_design))
   claim if fails :too_few_tiles {
     any cell: Cell {
       frame.has_dot(cell) and not @patch(cell).has_room(cell, sight_of_design)
@@ -171,7 +173,7 @@ fn Wall.set_tiles(edit self, frame: Frame, sight: Sight) -> List<Tile> {
   tiles
 }
 
-spec fn Wall.has_offers(self, frame: Frame, sight: Sight) -> Bool {
+pub spec fn Wall.has_offers(self, frame: Frame, sight: Sight) -> Bool {
   every cell: Cell {
     if frame.has_dot(cell) { @patch(cell).offer(cell, sight) is not none }
   }

@@ -1,0 +1,82 @@
+// The lemmas behind secrecy.stet that need this module's private names.
+part of hunt
+
+pub spec fn differ_only_in_secrets(one: Wall, other: Wall, finds: Finds, name: Name) -> Bool {
+  identical(one.patches, other.patches)
+    and one.pictures.size() == other.pictures.size()
+    and every number: Int {
+      match (one.pictures.row(number), other.pictures.row(number)) {
+        (some(a), some(b)) => {
+          a.design.title == b.design.title
+            and a.design.artist == b.design.artist
+            and a.tiles == b.tiles
+            and (finds.hides(name, number, a) or a.design.vantage == b.design.vantage)
+        }
+        (none, none) => true
+        else => false
+      }
+    }
+}
+
+// Which of the six bands a picture's spot is in, for a visitor at `eye`. In band 0 it can be found.
+pub spec fn band(mosaic: Wall, number: Int, eye: Spot) -> Int {
+  picture = mosaic.pictures.row(number) else return 0
+  paces = paces_between(eye, picture.design.vantage.spot)
+  Int(paces > 1) + Int(paces > 3) + Int(paces > 6) + Int(paces > 11) + Int(paces > 18)
+}
+
+pub proof fn lists_agree(one: Wall, other: Wall, finds: Finds, name: Name, first: Int) {
+  require differ_only_in_secrets(one, other, finds, name)
+  claim if finds.list(one, name, first) returns a and finds.list(other, name, first) returns b {
+    a == b
+  }
+
+  prove one.numbers() == other.numbers()
+
+  entries_agree(one, other, finds, name, page(one.numbers(), first))
+}
+
+proof fn entries_agree(one: Wall, other: Wall, finds: Finds, name: Name, numbers: [Int]) {
+  require differ_only_in_secrets(one, other, finds, name)
+  claim if finds.entries(one, name, numbers) returns a
+      and finds.entries(other, name, numbers) returns b {
+    a == b
+  }
+
+  prove every number: Int {
+    finds.entry(one, name, number) == finds.entry(other, name, number)
+  }
+}
+
+pub proof fn sightings_agree(one: Wall, other: Wall, finds: Finds, name: Name, sight: View) {
+  require differ_only_in_secrets(one, other, finds, name)
+  require every number: Int {
+    (band(one, number, sight.eye) == 0) == (band(other, number, sight.eye) == 0)
+  }
+
+  claim finds.sightings(one, sight, name) == finds.sightings(other, sight, name)
+
+  prove every number: Int {
+    finds.due_at(number, one, sight, name) == finds.due_at(number, other, sight, name)
+  }
+}
+
+pub proof fn glimpses_agree(one: Wall, other: Wall, finds: Finds, name: Name, numbers: [Int]) {
+  require differ_only_in_secrets(one, other, finds, name)
+  claim if glimpses(one, numbers) returns a and glimpses(other, numbers) returns b { a == b }
+}
+
+pub proof fn clues_agree(
+  one: Wall,
+  other: Wall,
+  finds: Finds,
+  name: Name,
+  number: Int,
+  sight: View,
+) {
+  require differ_only_in_secrets(one, other, finds, name)
+  require band(one, number, sight.eye) == band(other, number, sight.eye)
+  claim if one.pictures.row(number) is some(a) and other.pictures.row(number) is some(b) {
+    clue(a, sight) == clue(b, sight)
+  }
+}

@@ -1,0 +1,100 @@
+// Proves what a visitor can't learn about a picture that they haven't found. Nothing calls this.
+//
+// Each proof takes two walls that differ only in the spots and moments of such pictures, and shows
+// that a whole reply is the same for both. So that reply can't have told the visitor which it was.
+// The tiles are the same on both walls, since they're no secret: what they show is the game.
+import ./guests { Name }
+import ./hall { Second, Spot }
+import ./hunt { Finds, band, differ_only_in_secrets }
+import ./looking { Onlooker }
+import ./placing
+import ./protocol { Complaint, Placement }
+import ./studio { Sketch }
+import ./view { View }
+import ./wall { Wall }
+
+// The list tells nothing about a hidden spot or moment.
+pub proof fn list_keeps_secrets(one: Wall, other: Wall, finds: Finds, name: Name, first: Int) {
+  require differ_only_in_secrets(one, other, finds, name)
+  claim if finds.list(one, name, first) returns reply
+      and finds.list(other, name, first) returns other_reply {
+    reply == other_reply
+  }
+
+  hunt.lists_agree(one, other, finds, name, first)
+}
+
+// A look, with its clue and its glimpses, tells nothing about a hidden moment. Of a hidden spot, it
+// tells only whether it's within a pace, and the band of the one that's being hunted.
+pub proof fn look_keeps_secrets(
+  one: Wall,
+  other: Wall,
+  finds: Finds,
+  you: Onlooker,
+  others: [Spot],
+  second: Second,
+) {
+  require differ_only_in_secrets(one, other, finds, you.name)
+  require every number: Int {
+    (band(one, number, you.spot) == 0) == (band(other, number, you.spot) == 0)
+  }
+
+  require if you.quarry is some(number) {
+    band(one, number, you.spot) == band(other, number, you.spot)
+  }
+
+  claim if looking.glance(one, finds, you, others, second) returns reply
+      and looking.glance(other, finds, you, others, second) returns other_reply {
+    reply == other_reply
+  }
+
+  burning = looking.flames(you, others, second)
+  view.reads_only_tiles(one, other, you.spot, burning)
+  sight = View(one, you.spot, burning)
+  hunt.sightings_agree(one, other, finds, you.name, sight)
+  hunt.glimpses_agree(one, other, finds, you.name, finds.sightings(one, sight, you.name).glimpsed)
+  if you.quarry is some(number) { hunt.clues_agree(one, other, finds, you.name, number, sight) }
+}
+
+type Outcome = replied(Text) | refused(Complaint)
+
+fn preview(mosaic: Wall, work: Sketch, placement: Placement) -> Outcome {
+  :replied(studio.preview(mosaic, work, placement) catch complaint { return :refused(complaint) })
+}
+
+// A preview depends on the tiles and their reserved blanks, and on nothing else about any picture.
+pub proof fn preview_keeps_secrets(one: Wall, other: Wall, work: Sketch, placement: Placement) {
+  require identical(one.patches, other.patches)
+  claim if preview(one, work, placement) returns reply
+      and preview(other, work, placement) returns other_reply {
+    reply == other_reply
+  }
+
+  placing.reads_only_tiles(one, other, placement.vantage)
+}
+
+fn hang(take mosaic: Wall, artist: Name, work: Sketch, placement: Placement) -> Outcome {
+  // allow(lost-edit): only the reply matters here.
+  reply = studio.hang_on(edit mosaic, artist, work, placement) catch complaint {
+    return :refused(complaint)
+  }
+
+  :replied(reply)
+}
+
+// So does the reply to a hang, whether or not it's a refusal, apart from the number of pictures.
+pub proof fn hang_keeps_secrets(
+  one: Wall,
+  other: Wall,
+  artist: Name,
+  work: Sketch,
+  placement: Placement,
+) {
+  require identical(one.patches, other.patches), one.pictures.size() == other.pictures.size()
+  claim if hang(one, artist, work, placement) returns reply
+      and hang(other, artist, work, placement) returns other_reply {
+    reply == other_reply
+  }
+
+  placing.reads_only_tiles(one, other, placement.vantage)
+}
