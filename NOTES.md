@@ -1,6 +1,15 @@
 # Notes
 
 ## Open questions
+- **May a preview show the tiles of a hidden picture?** It does today, and so does a refused `hang`.
+  Preview a solid block at each moment, and the picture shows whole at its own, with no find. We
+  read rule 6 as "told", and kept this, since every fix that we saw costs artists and closes little:
+  - Hiding the marks isn't enough. The bare "would be refused" points to the moment too.
+  - A preview that ignored hidden pictures would promise places that `hang` then refuses, and that
+    refusal, which the spec requires, would still point to it.
+  - A glimpse from two paces away gives the same moment with no find, and that's the game.
+
+  If it matters, charge for previews and refusals, or let a preview count as a find.
 - **Should a picture ever come down?** The spec only adds pictures, so nothing removes one, and the
   wall can fill for good. A daily quota for each address is all that slows a vandal.
 - **Does a picture "need" its dark dots?** We say yes: a later picture may not glint in the blanks
@@ -14,6 +23,14 @@
 4. A drawing is hung whole or refused whole, and a refusal leaves the wall untouched.
 5. A picture that I was told is hung, or that I found, is still so after a crash.
 6. Nobody is told my picture's spot and moment until they have found it.
+   - A visitor who hasn't may learn its number, title, artist, number of dots and number of finders.
+   - From a look, they learn how many of its tiles glint and which band its spot is in, if they're
+     hunting it, and otherwise only whether it's a glimpse or a find. Each look gives the time.
+   - The tiles are no secret. Anyone may learn which cells glint from any spot by any flame, and,
+     from a preview or a `hang`, which cells could take a dot. That shows reserved blanks too.
+   - The map shows where every visitor stands, including an artist at their own picture.
+   - Nothing else that they're sent depends on the spot or the moment. But both can be worked out
+     from those answers, by walking and trying.
 
 ## Other rules
 - The moment is the second hand of the server's clock.
@@ -25,7 +42,7 @@
 - Of other visitors' candles, only those at the three nearest spots light the wall.
 - A drawing's blanks are all the other cells of its rectangle, including any margin that was typed.
 - The server picks the place that lacks the fewest tiles, and then has the fewest stray glints.
-- A preview is no find, and costs no quota. Its marks can give away the shapes of hidden pictures.
+- A preview is no find, and costs no quota. Its marks can give away hidden pictures (see rule 6).
 - A refused drawing stays in hand and costs no quota. Hanging it, or typing `draw`, clears it.
 - A new wall begins with six pictures by `the-founder`, a name that nobody can take.
 - A name is 1 to 16 of a-z, 0-9, - and _, in any case. A lost key can't be replaced, and keys travel
