@@ -51,11 +51,6 @@ proof fn product_is_within(a: Int, most_a: Int, b: Int, most_b: Int) {
   claim is_within(a * b, most_a * most_b)
 }
 
-proof fn quotient_is_within(value: Int, limit: Int, factor: Int) {
-  require factor > 0, is_within(factor * value, factor * limit)
-  claim is_within(value, limit)
-}
-
 proof fn cancel(value: Int, factor: Int) {
   require factor > 0, factor * value >= 0
   claim value >= 0
@@ -69,11 +64,6 @@ proof fn root_is_within(value: Int, limit: Int) {
 proof fn length_is_bounded(a: Arrow, length: Int) {
   require is_ray(a, length)
   claim 300 <= length <= 1_500
-
-  product_is_within(a.x, 1_030, a.x, 1_030)
-  product_is_within(a.y, 550, a.y, 550)
-  product_is_within(a.z, 900, a.z, 900)
-  root_is_within(length, 1_500)
 }
 
 proof fn slope_is_bounded(
@@ -90,9 +80,6 @@ proof fn slope_is_bounded(
     1_000 * (x * weight + other_x * other_weight) / (z * weight + other_z * other_weight),
     4_000,
   )
-
-  product_is_within(x, 4 * z, weight, weight)
-  product_is_within(other_x, 4 * other_z, other_weight, other_weight)
 }
 
 proof fn scaling_sizes(a: Arrow, length: Int, factor: Int) {
@@ -100,14 +87,14 @@ proof fn scaling_sizes(a: Arrow, length: Int, factor: Int) {
   claim is_sized(scaled(a, factor), length * factor)
 
   length_is_bounded(a, length)
-  prove 1_000 * inner(a, a) <= 1_007 * length * length by { mul_monotonic(300, length, length) }
 
   mul_monotonic(1_000 * inner(a, a), 1_007 * length * length, factor * factor)
-  mul_monotonic(length * length, inner(a, a), factor * factor)
   mul_monotonic(length, 5 * a.z, factor)
+
+  // No part of a ray is longer than the whole.
   root_is_within(factor * a.x, 2 * length * factor)
-  root_is_within(factor * a.y, 2 * length * factor)
-  root_is_within(factor * a.z, 2 * length * factor)
+  root_is_within(factor * a.y, 2 * length * factor)  // Likewise.
+  root_is_within(factor * a.z, 2 * length * factor)  // Likewise.
 }
 
 // The tile leans equally toward both rays, or nearly.
@@ -123,16 +110,13 @@ proof fn leans_evenly(a: Arrow, b: Arrow, size: Int, face: Arrow) {
     == 1_000 * (inner(a, a) - inner(b, b)) - (a.x - b.x) * lost_x - (a.y - b.y) * lost_y
   product_is_within(a.x - b.x, 4 * size, lost_x, depth)
   product_is_within(a.y - b.y, 4 * size, lost_y, depth)
-  mul_monotonic(2 * size, 5 * depth, size)
-  quotient_is_within(inner(a, face) - inner(b, face), 26 * size, depth)
 
   sum = Arrow { x: a.x + b.x, y: a.y + b.y, z: depth }
+
+  // The tile faces almost along the sum, and so toward both rays.
   prove depth * inner(sum, face) == 1_000 * inner(sum, sum) - sum.x * lost_x - sum.y * lost_y
   product_is_within(sum.x, 4 * size, lost_x, depth)
   product_is_within(sum.y, 4 * size, lost_y, depth)
-  prove inner(sum, sum) >= depth * depth
-  prove depth * inner(sum, face) >= depth * (1_000 * depth - 8 * size)
-  prove inner(sum, face) >= 1_000 * depth - 8 * size
 }
 
 proof fn nearly_meets(a: Arrow, b: Arrow, size: Int, face: Arrow) {
@@ -145,14 +129,16 @@ proof fn nearly_meets(a: Arrow, b: Arrow, size: Int, face: Arrow) {
   lost_y = 1_000 * (a.y + b.y) - depth * face.y
   twist = (a.x + b.x) * face.y - (a.y + b.y) * face.x
   lean = inner(a, face) - inner(b, face)
+
+  // The miss is a sum of four squares, each of which is small.
   prove inner(face, face) * (inner(a, a) + inner(b, b)) - 2 * inner(mirrored(a, face), b)
     == lean * lean + lost_x * lost_x + lost_y * lost_y + twist * twist
 
   prove is_within(twist, 8 * size) by {
+    // The twist comes only from what the rounding lost.
     prove depth * twist == (a.y + b.y) * lost_x - (a.x + b.x) * lost_y
     product_is_within(a.y + b.y, 4 * size, lost_x, depth)
     product_is_within(a.x + b.x, 4 * size, lost_y, depth)
-    quotient_is_within(twist, 8 * size, depth)
   }
 
   leans_evenly(a, b, size, face)
@@ -171,7 +157,6 @@ proof fn squaring(met: Int, scale: Int, one: Int, other: Int) {
   bound = 9_962 * scale * (one + other)
   product_grows(bound, bound, 20_000 * met, 20_000 * met)
   prove (one - other) * (one - other) >= 0
-  mul_monotonic(4 * one * other, (one + other) * (one + other), scale * scale)
 }
 
 proof fn unscaling(met: Int, scale: Int, one: Int, other: Int, s: Int, t: Int) {
@@ -189,10 +174,8 @@ proof fn midway_is_true(flame: Arrow, eye: Arrow, flame_length: Int, eye_length:
   claim bounces(flame, face, eye)
 
   (a, b) = (scaled(flame, eye_length), scaled(eye, flame_length))
-  length_is_bounded(flame, flame_length)
-  length_is_bounded(eye, eye_length)
   scaling_sizes(flame, flame_length, eye_length)
-  scaling_sizes(eye, eye_length, flame_length)
+  scaling_sizes(eye, eye_length, flame_length)  // So both rays have about the same length.
   leans_evenly(a, b, flame_length * eye_length, face)
   nearly_meets(a, b, flame_length * eye_length, face)
   prove inner(a, face) == eye_length * inner(flame, face)

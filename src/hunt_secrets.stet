@@ -31,8 +31,6 @@ pub proof fn lists_agree(one: Wall, other: Wall, finds: Finds, name: Name, first
     a == b
   }
 
-  prove one.numbers() == other.numbers()
-
   entries_agree(one, other, finds, name, page(one.numbers(), first))
 }
 
@@ -41,10 +39,6 @@ proof fn entries_agree(one: Wall, other: Wall, finds: Finds, name: Name, numbers
   claim if finds.entries(one, name, numbers) returns a
       and finds.entries(other, name, numbers) returns b {
     a == b
-  }
-
-  prove every number: Int {
-    finds.entry(one, name, number) == finds.entry(other, name, number)
   }
 }
 

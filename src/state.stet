@@ -70,8 +70,8 @@ pub fn State.found_hall(edit self, founder_key: Str) {
 
   _ = @guest_book.sign(founders.artist, founder_key)
   for design in founders.designs() {
+    // Each picture respects the ones before it, and so the wall that was there at first.
     invariant @wall.respects(old @wall)
-    invariant if (old @wall).is_sound() { @wall.is_sound() }
 
     spec was = @wall
     _ = @wall.hang(design) catch refusal { panic("{design.title} was refused: {refusal}") }

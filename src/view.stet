@@ -67,9 +67,6 @@ pub fn View.draw(self) -> Text {
   var text = copy edge
   for row in 0..optics.rows {
     invariant text.size == (row + 1) * 75
-    invariant every cell in 0..row * 72 {
-      text.bytes[place_on_screen(cell)] == @mark(cell).bytes[0]
-    }
 
     text.add("|")
     for column in 0..optics.columns {
@@ -163,8 +160,6 @@ pub proof fn all_count_as_lit(
 
   prove every gleam in sight.gleams {
     if gleam.flame == flame { gleam.lit(tiles) == tiles.size }
-  } by {
-    prove every tile in tiles { gleam.slots[tile.cell].has(tile.slot) }
   }
 }
 

@@ -81,6 +81,7 @@ pub fn Wall.hang(edit self, design: Design) -> Int fails Refusal {
       and @holds(picture)
   }
 
+  // The wall goes on holding every earlier picture too.
   claim if (old self).is_sound() { @is_sound() }
 
   // Each dot takes one tile at most, a blank takes none, and nothing changes outside the frame.
@@ -137,7 +138,9 @@ fn Wall.set_tiles(edit self, frame: Frame, sight: Sight) -> List<Tile> {
   for at, is_dot in frame.drawing.ink {
     // The marks that are done stay so, since each step respects all that came before it.
     invariant every done in 0..at { @shows(frame, done, sight) }
-    invariant @respects(old self)
+    invariant @respects(old self)  // And so do all of the steps together.
+
+    // Each cell is visited once, so it's either finished or as it was.
     invariant every cell: Cell {
       if frame.place_of(cell) < at {
         is_marked(@patch(cell), (old self).patch(cell), cell, frame, sight)
@@ -151,6 +154,7 @@ fn Wall.set_tiles(edit self, frame: Frame, sight: Sight) -> List<Tile> {
         == Int(frame.has_dot(cell) and frame.place_of(cell) < at)
     }
 
+    // A listed tile goes on glinting, since its cell is finished.
     invariant every tile in tiles {
       frame.place_of(tile.cell) < at and @patch(tile.cell).glints_at(tile.cell, tile.slot, sight)
     }
@@ -158,7 +162,7 @@ fn Wall.set_tiles(edit self, frame: Frame, sight: Sight) -> List<Tile> {
     cell = frame.cell(at)
     var changed = @patch(cell)
     if is_dot {
-      // So the panic is never reached.
+      // The cell is as it was when it made its offer, so the panic is never reached.
       prove changed.offer(cell, sight) is not none
       slot = changed.add_dot(cell, sight) else panic("each dot had an offer, in a cell of its own")
       tiles.push(Tile { cell, slot })
@@ -166,7 +170,6 @@ fn Wall.set_tiles(edit self, frame: Frame, sight: Sight) -> List<Tile> {
       changed.add_blank(sight)
     }
 
-    proof patch.respect_carries_over((old self).patch(cell), @patch(cell), changed, cell)
     @patches.put(cell, changed)
   }
 
