@@ -25,6 +25,16 @@ pub spec fn band(mosaic: Wall, number: Int, eye: Spot) -> Int {
   Int(paces > 1) + Int(paces > 3) + Int(paces > 6) + Int(paces > 11) + Int(paces > 18)
 }
 
+// Whether each picture that's nine tenths lit is within a pace on both walls, or on neither.
+pub spec fn are_equally_near(one: Wall, other: Wall, sight: View) -> Bool {
+  every number: Int {
+    if one.pictures.row(number) is some(picture)
+        and sight.most_lit(picture.tiles) * 10 >= picture.tiles.size * 9 {
+      (band(one, number, sight.eye) == 0) == (band(other, number, sight.eye) == 0)
+    }
+  }
+}
+
 pub proof fn lists_agree(one: Wall, other: Wall, finds: Finds, name: Name, first: Int) {
   require differ_only_in_secrets(one, other, finds, name)
   claim if finds.list(one, name, first) returns a and finds.list(other, name, first) returns b {
@@ -44,10 +54,7 @@ proof fn entries_agree(one: Wall, other: Wall, finds: Finds, name: Name, numbers
 
 pub proof fn sightings_agree(one: Wall, other: Wall, finds: Finds, name: Name, sight: View) {
   require differ_only_in_secrets(one, other, finds, name)
-  require every number: Int {
-    (band(one, number, sight.eye) == 0) == (band(other, number, sight.eye) == 0)
-  }
-
+  require are_equally_near(one, other, sight)
   claim finds.sightings(one, sight, name) == finds.sightings(other, sight, name)
 
   prove every number: Int {

@@ -42,6 +42,12 @@ pub fn glance(mosaic: Wall, finds: Finds, you: Onlooker, others: [Spot], second:
     }
   }
 
+  // Nobody finds a picture from more than a pace away.
+  claim every number in result.found {
+    mosaic.pictures.row(number) is some(picture)
+      and hunt.paces_between(you.spot, picture.design.vantage.spot) <= 1
+  }
+
   burning = flames(you, others, second)
   sight = View(mosaic, you.spot, burning)
   prove every cell: Cell {

@@ -5,7 +5,7 @@
 // The tiles are the same on both walls, since they're no secret: what they show is the game.
 import ./guests { Name }
 import ./hall { Second, Spot }
-import ./hunt { Finds, band, differ_only_in_secrets }
+import ./hunt { Finds, are_equally_near, band, differ_only_in_secrets }
 import ./looking { Onlooker }
 import ./placing
 import ./protocol { Complaint, Placement }
@@ -25,7 +25,8 @@ pub proof fn list_keeps_secrets(one: Wall, other: Wall, finds: Finds, name: Name
 }
 
 // A look, with its clue and its glimpses, tells nothing about a hidden moment. Of a hidden spot, it
-// tells only whether it's within a pace, and the band of the one that's being hunted.
+// tells only the band of the one that's being hunted, and whether a picture that's in sight is
+// within a pace.
 pub proof fn look_keeps_secrets(
   one: Wall,
   other: Wall,
@@ -35,10 +36,7 @@ pub proof fn look_keeps_secrets(
   second: Second,
 ) {
   require differ_only_in_secrets(one, other, finds, you.name)
-  require every number: Int {
-    (band(one, number, you.spot) == 0) == (band(other, number, you.spot) == 0)
-  }
-
+  require are_equally_near(one, other, View(one, you.spot, looking.flames(you, others, second)))
   require if you.quarry is some(number) {
     band(one, number, you.spot) == band(other, number, you.spot)
   }
