@@ -32,22 +32,41 @@ Type a name, and keep the key that you're given if you want to come back as the 
 Each character of the wall is 18 tiles, so many pictures can pass through it. A dot shares a tile that already glints the right way, and otherwise tilts a free one. The wall begins to refuse ordinary drawings when it has about 150 to 200.
 
 ## What's proved
-- The tiles that are worked out to glint for an eye and a flame are just those whose tilt reflects that flame to within 5 degrees of the eye, by the law of reflection. Choosing the flames and printing the wall are only tested.
-- When a drawing is hung, each of its dots has a tile that glints for its vantage. That holds because each tile's aim is checked on every call. That aiming succeeds, and that a drawing which fits is accepted, are only tested.
-- Hanging never turns a claimed tile, darkens an earlier picture's dot or lights one of its blanks.
-- A refused drawing leaves the wall exactly as it was.
-- A dot always shares a tile that already glints for it.
+**Glints**
+- A look marks a cell just when one of its tiles reflects a flame to within 5 degrees of your eye, by the law of reflection. The attendant's mark comes first, then yours, then another visitor's. Which visitors' candles count, and reading the clock, are only tested.
+- An aimed tile always glints, for every tile, eye and flame.
 - The attendant moves one pace each second, and the circuit closes.
-- The caption of a hidden picture doesn't depend on its spot or its moment. Who gets that caption is only tested.
 
-The proofs take the store's tables on trust.
+**Hanging**
+- A hung picture is stored as it was designed, under the next number. It lists exactly one tile for each dot, each of those glints from its spot at its moment, and its blanks are reserved.
+- A dot shares a tile that already glints for it, and otherwise takes one. No other tile is taken, so a picture adds no glint to its own blanks, and nothing changes outside its rectangle.
+- Below 1,000 pictures, a drawing is only refused if one of its dots has no tile to share, and is in a cell that's full or where a tile aimed for it would light an earlier blank. A refusal leaves the wall exactly as it was.
+- Reading a drawing, and choosing its place on the wall, are only tested.
+
+**Every change that the server saves**
+- None turns a claimed tile, darkens a dot, or lights or gives up a reserved blank.
+- None alters or removes a picture, a find or a name's key.
+- A new wall has all of its pictures whole, as under Hanging, and each change keeps that so. Nothing checks it of a saved wall as it's loaded.
+
+**Finding**
+- Whoever looks from a picture's spot at its moment finds it, unless they drew it or have found it already. Nobody finds one from more than a pace away. Saving the find is only tested.
+
+**Secrets** (src/secrecy.stet). Given the same tiles, these whole replies are the same wherever and whenever the pictures that you haven't found are meant to be seen:
+- The list.
+- A look, with its clue and glimpses. The two exceptions are the band of the spot that you're hunting, and whether a picture that's nine tenths lit is within a pace.
+- A preview, and the reply to `hang`, including a refusal.
+
+That doesn't make a vantage impossible to work out. The tiles and their reserved blanks show in a look or a preview, so **previewing each moment in turn can reveal a picture's moment with no find.** NOTES.md says just what a visitor can learn, and asks the owner about that. The proofs say nothing of timing, or of what many replies add up to. That the server passes them the right visitor, and announces a find only once it's saved, are only tested.
+
+The proofs take the store's tables on trust, and most say nothing of a call that panics.
 
 ## What's checked at run time
-No change is saved that turns a claimed tile, or alters or removes a picture.
+No change is saved that turns a claimed tile, gives up or lights a reserved blank, or alters or removes a picture, a find or a name's key. So these hold even in a build that wasn't proved.
 
 ## What's only tested
 - The optics agree with a separate model in meters and degrees, and a flat tile stays dark.
-- A vantage stands for its spot, and for where the attendant is at its moment.
-- Confirmed pictures survive crashes, power failures and a bad disk. Names and finds survive a power failure.
-- Races between players, names and keys, quotas, placing, previews, finds, clues and the commands.
-- The built server with 1,000 pictures and 200 visitors. A look then takes about 7 ms, so some 140 visitors can `watch` at once before the frames come late.
+- Confirmed pictures and finds survive crashes, power failures and a bad disk. Names survive a power failure. A name, a picture or a find that can't be saved isn't confirmed.
+- The running server sends a visitor the same bytes for two hiding places, in one script of commands.
+- The edges of a clue's bands, of both quotas as they refill, and of the limits on a line's length and on idle time. The limits of 100,000 names and a million finds aren't tested.
+- Races between players, names and keys, placing, a preview's marks, the map and the commands.
+- The built server with 1,000 pictures and 200 visitors. A look then takes 7 to 15 ms, depending on the machine, so some 70 to 140 visitors can `watch` at once before the frames come late.
