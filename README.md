@@ -69,4 +69,4 @@ No change is saved that turns a claimed tile, gives up or lights a reserved blan
 - The running server sends a visitor the same bytes for two hiding places, in one script of commands.
 - The edges of a clue's bands, of both quotas as they refill, and of the limits on a line's length and on idle time. The limits of 100,000 names and a million finds aren't tested.
 - Races between players, names and keys, placing, a preview's marks, the map and the commands.
-- The built server with 1,000 pictures and 200 visitors. A look then takes 7 to 15 ms, depending on the machine, so some 70 to 140 visitors can `watch` at once before the frames come late.
+- The built server with 1,000 pictures and 200 visitors. A look then takes 7 to 20 ms, depending on the machine, so some 50 to 140 visitors can `watch` at once before the frames come late.
