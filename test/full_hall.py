@@ -6,17 +6,17 @@ import re
 import socket
 import subprocess
 import time
+from pathlib import Path
 
 PORT = int(os.environ["PORT"])
+DATA = Path("hall")
 SOLID = "\n".join(["#" * 24] * 12)
 CORNERS = "\n".join(["#" + "." * 23] + ["." * 24] * 10 + ["." * 23 + "#"])
 
 
 def start_server():
-    server = subprocess.Popen(
-        [os.environ["PROGRAM"], "--listen", f"127.0.0.1:{PORT}", "--pictures-per-day", "2000"],
-        stdout=subprocess.PIPE,
-    )
+    options = ["--listen", f"127.0.0.1:{PORT}", "--data", DATA, "--pictures-per-day", "2000"]
+    server = subprocess.Popen([os.environ["PROGRAM"], *options], stdout=subprocess.PIPE, umask=0)
     assert server.stdout.readline().startswith(b"listening")
     return server
 
@@ -87,6 +87,14 @@ def look_together(players):
     assert all("You are at" in player.reply() for player in players)
 
 
+def check_data_is_private():
+    """The saved wall has every hiding place, so no other user may read it, whatever the umask."""
+    saved = list(DATA.rglob("*"))
+    assert saved
+    for path in [DATA, *saved]:
+        assert path.stat().st_mode & 0o077 == 0, f"other users can reach {path}"
+
+
 random.seed(1)
 server = start_server()
 try:
@@ -114,5 +122,6 @@ try:
 
     server.terminate()
     assert server.wait(10) == 0
+    check_data_is_private()
 finally:
     server.kill()
