@@ -38,6 +38,7 @@
   stand within a pace of its spot. From further off it's only a glimpse. Artists don't find their own.
 - A hunter's clue gives the distance to the spot in six bands, and how many of the tiles glint.
   The bands end at 1, 3, 6, 11 and 18 paces. A hunt ends when its find is saved.
+- A look names only the three oldest pictures that it glimpses, and the map the ten nearest visitors.
 - A picture's dots and blanks are protected for the attendant's flame alone. Candles may add glints.
 - Of other visitors' candles, only those at the three nearest spots light the wall.
 - A drawing's blanks are all the other cells of its rectangle, including any margin that was typed.

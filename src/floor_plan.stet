@@ -41,3 +41,13 @@ pub fn draw(you: Spot, others: [Figure], second: Second) -> Text {
 }
 
 expect [0, 20, 30, 50].map(second => "{hall.attendant(second)}") == ["C2", "W2", "W12", "C12"]
+
+test "the map marks every visitor, and names the nearest ten" {
+  others = List.filled_by(11, index => {
+    Figure { name: "ann", spot: Spot { across: 11 - index, back: 0 }, flame: none }
+  })
+
+  plan = draw(Spot { across: 0, back: 0 }, others, 0)
+  expect plan.contains("\n 1 @ o o o o o o o o o o o . ") and plan.contains("\n 2 . . # - ")
+  expect plan.contains("Of 11, the nearest: ann at B1, ann at C1,") and plan.ends_with("at K1.\n")
+}

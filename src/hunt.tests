@@ -49,6 +49,15 @@ test "each of the founder's pictures is found from its own vantage, and no other
   }
 }
 
+test "only the first three pictures that are glimpsed are named" {
+  var mosaic = Wall()
+  for _ in 0..4 { _ = mosaic.hang(design("###", "H7", 10)) }
+  seen = Finds().sightings(mosaic, view_from(mosaic, spot("H9"), spot("M2")), "bo")
+  expect seen.glimpsed == [1, 2, 3, 4]
+  expect glimpses(mosaic, seen.glimpsed)
+    .starts_with(`You glimpse "Sample" (hunt 1), "Sample" (hunt 2), "Sample" (hunt 3), meant`)
+}
+
 test "the list comes in pages" {
   var mosaic = Wall()
   for _ in 0..21 { _ = mosaic.hang(design("#", "H7", 10)) }

@@ -221,6 +221,15 @@ test "the first picture shows from the entrance, while the visitor's candle burn
   })
 }
 
+test "a candle that was left or put out is lit again by carry, and moves with its owner" {
+  with_server(() => {
+    _ = enter("ann")
+    _ = send("ann", "go A1\n{each("drop", "snuff")}")
+    expect send("ann", "carry").contains("your candle is in hand")
+    expect send("ann", "go M13").contains(" *********** ")
+  })
+}
+
 // ## Hanging
 
 // The drawing's rows are separated by slashes.
@@ -512,6 +521,16 @@ test "typing ends a watch, and a shutdown doesn't wait for one" {
     since = checkpoint()
     send_sigterm()
     expect since.exit_codes() == [0] and checkpoint().at - since.at < 1_000
+  })
+}
+
+test "typing ends a wait, whose look is then never sent" {
+  with_server(() => {
+    _ = enter("ann")
+    _ = send_and_wait("ann", "wait 10")
+    expect send("ann", "wait 9").ends_with("Waiting for 9. Press Enter to stop.\n")
+    expect send("ann", "dance") == "> I don't follow. Type help.\n> "
+    expect write_bytes("ann", "", 70s).bytes().is_empty()
   })
 }
 
