@@ -76,6 +76,22 @@ pub fn hang(artist: Name, work: Sketch, placement: Placement, quota: Quota) -> T
 
 // Returns the whole reply. A refusal is a Complaint.
 pub fn hang_on(edit mosaic: Wall, artist: Name, work: Sketch, placement: Placement) -> Text {
+  // Whatever the complaint, the wall is untouched.
+  claim if fails { identical(mosaic, old mosaic) }
+
+  // What's hung is what the artist asked for, and at their corner if they gave one.
+  claim if succeeds {
+    mosaic.pictures.row(old mosaic.pictures.size() + 1) is some(picture)
+      and mosaic.holds(picture)
+      and picture.design.title == work.title
+      and picture.design.artist == artist
+      and picture.design.vantage == placement.vantage
+      and picture.design.frame.drawing == work.drawing
+      and if placement.corner is some((left, top)) {
+        picture.design.frame.left == left and picture.design.frame.top == top
+      }
+  }
+
   proposal = propose(mosaic, work, placement)
   design = Design { title: work.title, artist, vantage: placement.vantage, frame: proposal.frame }
   number = mosaic.hang(design) catch refusal {
