@@ -158,3 +158,34 @@ pub spec fn reflects(cell: Int, slot: Int, tilt: Tilt, sight: Sight) -> Bool {
     and inner(beam, eye) > 0
     and inner(beam, eye) * inner(beam, eye) * 10_000 >= inner(beam, beam) * inner(eye, eye) * 9_924
 }
+
+// A look skips the unclaimed tiles, which lie flat. That loses no glint: every tile is above the
+// flames, so a flat one throws their light more than 5 degrees upward, and every eye is below it.
+pub proof fn flat_tile_is_dark(cell: Cell, slot: Slot, sight: Sight) {
+  claim not reflects(cell, slot, Tilt { right: 0, up: 0 }, sight)
+
+  flame = toward(cell, slot, sight.flame, 120)
+  eye = toward(cell, slot, sight.eye, 160)
+  product_is_within(flame.x, 1_030, flame.x, 1_030)
+  product_is_within(flame.z, 900, flame.z, 900)
+  product_grows(122, 122, -flame.y, -flame.y)
+  rising_beam_misses(Arrow { x: -flame.x, y: -flame.y, z: flame.z }, eye)
+}
+
+proof fn rising_beam_misses(beam: Arrow, eye: Arrow) {
+  require beam.y > 0, eye.y < 0, beam.y * beam.y * 10_000 > inner(beam, beam) * 76
+  claim inner(beam, eye) <= 0
+    or inner(beam, eye) * inner(beam, eye) * 10_000 < inner(beam, beam) * inner(eye, eye) * 9_924
+
+  // Only the level parts of the two rays can agree.
+  level = beam.x * eye.x + beam.z * eye.z
+  turn = beam.x * eye.z - beam.z * eye.x
+  beam_level = beam.x * beam.x + beam.z * beam.z
+  prove beam_level * inner(eye, eye) == level * level + turn * turn + beam_level * eye.y * eye.y
+  prove level * level <= beam_level * inner(eye, eye)
+  prove inner(eye, eye) > 0
+  mul_monotonic(beam_level * 10_000 + 1, inner(beam, beam) * 9_924, inner(eye, eye))
+  if inner(beam, eye) > 0 {
+    product_grows(inner(beam, eye), inner(beam, eye), level, level)
+  }
+}
