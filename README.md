@@ -34,14 +34,14 @@ Each character of the wall is 18 tiles, so many pictures can pass through it. A 
 ## What's proved
 **Glints**
 - A look marks a cell just when one of its tiles reflects a flame to within 5 degrees of your eye, by the law of reflection. The attendant's mark comes first, then yours, then another visitor's. Which visitors' candles count, and reading the clock, are only tested.
-- An aimed tile always glints, for every tile, eye and flame.
+- An aimed tile always glints, and an unclaimed one, which lies flat, never does. That's for every tile, eye and flame.
 - The attendant moves one pace each second, and the circuit closes.
 
 **Hanging**
-- A hung picture is stored as it was designed, under the next number. It lists exactly one tile for each dot, each of those glints from its spot at its moment, and its blanks are reserved.
+- A hung picture is stored under the next number, with its artist's name, title, drawing, spot and moment, and at their column and row if they gave those. It lists exactly one tile for each dot, each of those glints from its spot at its moment, and its blanks are reserved.
 - A dot shares a tile that already glints for it, and otherwise takes one. No other tile is taken, so a picture adds no glint to its own blanks, and nothing changes outside its rectangle.
-- Below 1,000 pictures, a drawing is only refused if one of its dots has no tile to share, and is in a cell that's full or where a tile aimed for it would light an earlier blank. A refusal leaves the wall exactly as it was.
-- Reading a drawing, and choosing its place on the wall, are only tested.
+- Below 1,000 pictures, a drawing that's been given a place is only refused there if one of its dots has no tile to share, and is in a cell that's full or where a tile aimed for it would light an earlier blank. A refusal leaves the wall exactly as it was.
+- Reading a drawing and a command, and the server's choice of a place, are only tested. So are the other reasons to turn a drawing away: the quota, the wall's edge and a failed save.
 
 **Every change that the server saves**
 - None turns a claimed tile, darkens a dot, or lights or gives up a reserved blank.
@@ -64,9 +64,9 @@ The proofs take the store's tables on trust, and most say nothing of a call that
 No change is saved that turns a claimed tile, gives up or lights a reserved blank, or alters or removes a picture, a find or a name's key. So these hold even in a build that wasn't proved.
 
 ## What's only tested
-- The optics agree with a separate model in meters and degrees, and a flat tile stays dark.
+- The optics agree with a separate model in meters and degrees.
 - Confirmed pictures and finds survive crashes, power failures and a bad disk. Names survive a power failure. A name, a picture or a find that can't be saved isn't confirmed.
-- The running server sends a visitor the same bytes for two hiding places, in one script of commands.
+- The running server sends a visitor the same bytes for two hiding places, in one script of commands. Other users of the machine can't read the saved wall.
 - The edges of a clue's bands, of both quotas as they refill, and of the limits on a line's length and on idle time. The limits of 100,000 names and a million finds aren't tested.
 - Races between players, names and keys, placing, a preview's marks, the map and the commands.
 - The built server with 1,000 pictures and 200 visitors. A look then takes 7 to 20 ms, depending on the machine, so some 50 to 140 visitors can `watch` at once before the frames come late.
