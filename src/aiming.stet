@@ -89,7 +89,6 @@ proof fn scaling_sizes(a: Arrow, length: Int, factor: Int) {
   length_is_bounded(a, length)
 
   mul_monotonic(1_000 * inner(a, a), 1_007 * length * length, factor * factor)
-  mul_monotonic(length, 5 * a.z, factor)
 
   // No part of a ray is longer than the whole.
   root_is_within(factor * a.x, 2 * length * factor)

@@ -166,9 +166,6 @@ pub proof fn flat_tile_is_dark(cell: Cell, slot: Slot, sight: Sight) {
 
   flame = toward(cell, slot, sight.flame, 120)
   eye = toward(cell, slot, sight.eye, 160)
-  product_is_within(flame.x, 1_030, flame.x, 1_030)
-  product_is_within(flame.z, 900, flame.z, 900)
-  product_grows(122, 122, -flame.y, -flame.y)
   rising_beam_misses(Arrow { x: -flame.x, y: -flame.y, z: flame.z }, eye)
 }
 
@@ -183,8 +180,6 @@ proof fn rising_beam_misses(beam: Arrow, eye: Arrow) {
   beam_level = beam.x * beam.x + beam.z * beam.z
   prove beam_level * inner(eye, eye) == level * level + turn * turn + beam_level * eye.y * eye.y
   prove level * level <= beam_level * inner(eye, eye)
-  prove inner(eye, eye) > 0
-  mul_monotonic(beam_level * 10_000 + 1, inner(beam, beam) * 9_924, inner(eye, eye))
   if inner(beam, eye) > 0 {
     product_grows(inner(beam, eye), inner(beam, eye), level, level)
   }
