@@ -1,3 +1,4 @@
+import ./hall
 import ./samples { design }
 
 fn sketch_of(work: Design) -> Sketch { Sketch { title: work.title, drawing: work.frame.drawing } }
@@ -17,4 +18,22 @@ test "a preview offers the thousandth picture a place, and not the next" {
   expect preview(wall_of_dots(999), sketch_of(dot), placement).contains("To hang it for good")
   expect preview(wall_of_dots(1_000), sketch_of(dot), placement)
     .ends_with("It would be refused: the wall holds 1000 pictures already.\n")
+}
+
+// These crowd into a few cells and a few spots, so that they meet.
+type Few = Int where 0 <= it < 4
+data Attempt { ink: [Bool; 5], left: Few?, across: Few, second: Few }
+
+test "a preview promises a place just when hanging succeeds" (room: Few?, attempts: [Attempt; 6]) {
+  var mosaic = wall_of_dots(if room is some(left_over) { 1_000 - left_over } else { 0 })
+  for attempt in attempts {
+    row = attempt.ink.map(is_dot => if is_dot { "#" } else { "." }).join("")
+    next = design("{row}#", "{hall.letter(attempt.across)}5", attempt.second)
+    placement = Placement { vantage: next.vantage, corner: attempt.left.map(left => (left, 0)) }
+    foreseen = preview(mosaic, sketch_of(next), placement)
+    reply = hang_on(edit mosaic, "ann", sketch_of(next), placement) catch refusal { refusal.text }
+
+    expect foreseen.contains("To hang it for good") == reply.contains("Hung as picture")
+    expect foreseen.lines()[..2] == reply.lines()[..2]
+  }
 }
