@@ -60,9 +60,10 @@ fn preview(mosaic: Wall, work: Sketch, placement: Placement) -> Outcome {
   :replied(studio.preview(mosaic, work, placement) catch complaint { return :refused(complaint) })
 }
 
-// A preview depends on the tiles and their reserved blanks, and on nothing else about any picture.
+// A preview depends on the tiles, their reserved blanks and the number of pictures, and on nothing
+// else about any picture.
 pub proof fn preview_keeps_secrets(one: Wall, other: Wall, work: Sketch, placement: Placement) {
-  require identical(one.patches, other.patches)
+  require identical(one.patches, other.patches), one.pictures.size() == other.pictures.size()
   claim if preview(one, work, placement) returns reply
       and preview(other, work, placement) returns other_reply {
     reply == other_reply
@@ -80,7 +81,7 @@ fn hang(take mosaic: Wall, artist: Name, work: Sketch, placement: Placement) -> 
   :replied(reply)
 }
 
-// So does the reply to a hang, whether or not it's a refusal, apart from the number of pictures.
+// So does the reply to a hang, whether or not it's a refusal.
 pub proof fn hang_keeps_secrets(
   one: Wall,
   other: Wall,

@@ -9,6 +9,8 @@ import ./protocol { Complaint, Placement }
 import ./state { database }
 import ./wall { Design, Title, Wall }
 
+const wall_is_full = "the wall holds {wall.max_pictures} pictures already"
+
 pub data Sketch { title: Title, drawing: Drawing }
 
 // Names are free, so pictures are counted for each address.
@@ -45,6 +47,7 @@ fn summary(proposal: Proposal) -> Text {
 
 pub fn preview(mosaic: Wall, work: Sketch, placement: Placement) -> Text {
   proposal = propose(mosaic, work, placement)
+  if mosaic.is_full() { return "It would be refused: {wall_is_full}.\n" }
   if proposal.count(:lacking) > 0 { return summary(proposal) + "It would be refused.\n" }
 
   (vantage, frame) = (placement.vantage, proposal.frame)
@@ -97,7 +100,7 @@ pub fn hang_on(edit mosaic: Wall, artist: Name, work: Sketch, placement: Placeme
   number = mosaic.hang(design) catch refusal {
     reason = match refusal {
       :too_few_tiles => "{summary(proposal)}Refused: too few tiles. Try another spot or moment."
-      :too_many_pictures => "Refused: the wall holds {wall.max_pictures} pictures already."
+      :too_many_pictures => "Refused: {wall_is_full}."
     }
 
     fail Complaint { text: "{reason} The wall is untouched." }

@@ -20,6 +20,8 @@ test "a preview offers the thousandth picture a place, and not the next" {
     .ends_with("It would be refused: the wall holds 1000 pictures already.\n")
 }
 
+fn above_verdict(reply: Str) -> Text { reply.lines()[..reply.lines().size - 1].join("\n") }
+
 // These crowd into a few cells and a few spots, so that they meet.
 type Few = Int where 0 <= it < 4
 data Attempt { ink: [Bool; 5], left: Few?, across: Few, second: Few }
@@ -34,6 +36,6 @@ test "a preview promises a place just when hanging succeeds" (room: Few?, attemp
     reply = hang_on(edit mosaic, "ann", sketch_of(next), placement) catch refusal { refusal.text }
 
     expect foreseen.contains("To hang it for good") == reply.contains("Hung as picture")
-    expect foreseen.lines()[..2] == reply.lines()[..2]
+    expect above_verdict(foreseen) == above_verdict(reply)
   }
 }

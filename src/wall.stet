@@ -43,6 +43,8 @@ pub fn Wall.numbers(self) -> List<Int> {
   List.filled_by(@pictures.size(), index => index + 1)
 }
 
+pub fn Wall.is_full(self) -> Bool { @pictures.size() >= max_pictures }
+
 pub type Refusal = too_few_tiles | too_many_pictures
 
 // Returns the picture's number.
@@ -99,7 +101,7 @@ pub fn Wall.hang(edit self, design: Design) -> Int fails Refusal {
     }
   }
 
-  if @pictures.size() >= max_pictures { fail Refusal.too_many_pictures }
+  if @is_full() { fail Refusal.too_many_pictures }
 
   sight = design.vantage.sight()
   if not @has_tiles_for(design.frame, sight) { fail Refusal.too_few_tiles }

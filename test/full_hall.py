@@ -68,6 +68,7 @@ def fill_wall(artist):
     assert all("Hung" in reply for reply in replies)
     replies = [artist.hang(SOLID, any_vantage()) for _ in range(150)]
     assert "Refused: too few tiles" in replies[-1]
+    assert "It would be refused." in timed("preview", 1, lambda: artist.ask("preview Y13 30"))
 
     while "Hung" in (reply := artist.hang(SOLID, "A1 0 1 1")):
         assert "0 fresh (#), 288 shared (=)" in reply
@@ -101,7 +102,7 @@ try:
     artist = Player("artist")
     timed("hanging", 1000, lambda: fill_wall(artist))
     artist.ask(f"draw Late\n{SOLID}\nend")
-    assert "would be refused" in timed("preview", 1, lambda: artist.ask("preview Y13 30"))
+    assert "would be refused: the wall holds 1000" in artist.ask("preview A1 0 1 1")
 
     hunter = Player("hunter")
     name_and_key = re.search(r"type: (.*)", hunter.welcome).group(1)
