@@ -449,6 +449,20 @@ test "the server sends a visitor the same bytes for two hiding places, until he 
   expect one[last].contains("L7 at moment 11!") and other[last].contains("J7 at moment 13!")
 }
 
+// The column and row that the server picks for a drawing that's to be seen from this spot.
+fn place_picked(name: Str, spot: Str) -> Text {
+  (_, place) = send(name, "preview {spot} 10").cut_text("for good: hang {spot} 10 ")
+  place else panic("it would be refused")
+}
+
+test "where the server puts a picture doesn't tell a hunter its spot" {
+  with_server(() => {
+    _ = enter("ann")
+    draw("ann", "#")
+    expect place_picked("ann", each("A1", "Y1", "A13")) == place_picked("ann", "Y13")
+  })
+}
+
 // The moments at which Bo's drawing would be refused from H7, in the place where Ann's heart goes.
 fn refused_moments() -> List<Int> {
   moments = List.filled_by(60, second => second)
