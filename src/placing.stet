@@ -86,3 +86,17 @@ pub proof fn reads_only_tiles(one: Wall, other: Wall, vantage: Vantage) {
   require identical(one.patches, other.patches)
   claim survey(one, vantage.sight()) == survey(other, vantage.sight())
 }
+
+// Whether the same cells glint for both sights, and the same cells could take a dot.
+pub spec fn offers_agree(one: Wall, sight: Sight, other: Wall, other_sight: Sight) -> Bool {
+  every cell: Cell {
+    (a, b) = (one.patch(cell), other.patch(cell))
+    a.shines(cell, sight) == b.shines(cell, other_sight)
+      and (a.offer(cell, sight) is none) == (b.offer(cell, other_sight) is none)
+  }
+}
+
+pub proof fn surveys_agree(one: Wall, sight: Sight, other: Wall, other_sight: Sight) {
+  require offers_agree(one, sight, other, other_sight)
+  claim survey(one, sight) == survey(other, other_sight)
+}

@@ -39,6 +39,18 @@ fn propose(mosaic: Wall, work: Sketch, placement: Placement) -> Proposal {
   placing.at(mosaic, frame, placement.vantage)
 }
 
+// Anyone who glimpses a picture sees where it is on the wall. So the place that's picked for it
+// depends on its spot and moment only through which cells glint or could take a dot.
+pub proof fn place_keeps_secrets(mosaic: Wall, work: Sketch, one: Placement, other: Placement) {
+  require one.corner == other.corner
+  require placing.offers_agree(mosaic, one.vantage.sight(), mosaic, other.vantage.sight())
+  claim if propose(mosaic, work, one) returns a and propose(mosaic, work, other) returns b {
+    a == b
+  }
+
+  placing.surveys_agree(mosaic, one.vantage.sight(), mosaic, other.vantage.sight())
+}
+
 fn summary(proposal: Proposal) -> Text {
   proposal.draw()
     + "{proposal.count(:fresh)} fresh (#), {proposal.count(:shared)} shared (=), "
