@@ -42,7 +42,8 @@
 - A picture's dots and blanks are protected for the attendant's flame alone. Candles may add glints.
 - Of other visitors' candles, only those at the three nearest spots light the wall.
 - A drawing's blanks are all the other cells of its rectangle, including any margin that was typed.
-- The server picks the place that lacks the fewest tiles, and then has the fewest stray glints.
+- The server picks the place that lacks the fewest tiles, and then has the fewest stray glints. Ties
+  go by how many pictures are hung, and never by the spot or the moment, which the place would show.
 - A preview is no find, and costs no quota. Its marks can give away hidden pictures (see rule 6).
 - A refused drawing stays in hand and costs no quota. Hanging it, or typing `draw`, clears it.
 - A new wall begins with six pictures by `the-founder`, a name that nobody can take.

@@ -249,7 +249,8 @@ test "a preview changes nothing, and the command that it offers hangs the drawin
   with_server(() => {
     _ = enter("ann")
     draw("ann", "#.#/.#")
-    expect send("ann", "preview a1 10").ends_with("To hang it for good: hang A1 10 1 1\n> ")
+    expect send("ann", "preview a1 10").ends_with("To hang it for good: hang A1 10 41 6\n> ")
+    expect send("ann", "preview a1 10 1 1").ends_with("To hang it for good: hang A1 10 1 1\n> ")
     expect corner_from("ann", "A1") == "    /    "
     expect send("ann", "hang A1 10 71 1").contains("stick out")
     expect send("ann", "hang A1 10 1 1")

@@ -1,7 +1,6 @@
 // Proposes where on the wall a drawing should go, and foresees how it would look. `Wall.hang` has
 // the last word.
 import ./drawing { Drawing, Frame }
-import ./hall
 import ./optics { Cell, Sight }
 import ./patch { Patch }
 import ./wall { Vantage, Wall }
@@ -59,15 +58,17 @@ pub fn at(mosaic: Wall, frame: Frame, vantage: Vantage) -> Proposal {
 }
 
 pub fn anywhere(mosaic: Wall, sketch: Drawing, vantage: Vantage) -> Proposal {
-  best_place(survey(mosaic, vantage.sight()), sketch, vantage)
+  best_place(survey(mosaic, vantage.sight()), sketch, mosaic.pictures.size())
 }
 
 // Tries every place. The best lacks the fewest tiles, and then has the fewest strays. Among those,
-// the wall is read as a map of the floor, which spreads the pictures out.
-fn best_place(surveyed: [Outcome], sketch: Drawing, vantage: Vantage) -> Proposal {
+// it's the nearest to a home that hops about the wall as pictures are hung, which spreads them out.
+fn best_place(surveyed: [Outcome], sketch: Drawing, pictures_hung: Size) -> Proposal {
   (last_left, last_top) = (optics.columns - sketch.width, optics.rows - sketch.height)
-  home_left = last_left * vantage.spot.across / (hall.paces_across - 1)
-  home_top = last_top * vantage.spot.back / (hall.paces_back - 1)
+
+  // Strides of 19 and 5 reach every point of a grid of 25 by 13 before they repeat.
+  home_left = last_left * (pictures_hung * 19 % 25) / 24
+  home_top = last_top * (pictures_hung * 5 % 13) / 12
 
   var ranks = List<(Int, Int, Int, Int, Int)>()
   for top in 0..=last_top {

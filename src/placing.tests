@@ -1,3 +1,4 @@
+import ./hall
 import ./samples { design }
 
 test "a proposal marks what's fresh, shared, lacking, dark and stray" {
@@ -9,12 +10,23 @@ test "a proposal marks what's fresh, shared, lacking, dark and stray" {
 
 test "a drawing is moved clear of an earlier picture that has the same vantage" {
   var mosaic = Wall()
-  first = design("#.#/.#.", "A1", 12, left: 0, top: 0)
-  expect anywhere(mosaic, first.frame.drawing, first.vantage).frame == first.frame
+  first = design("#.#/.#.", "A1", 12, left: 55, top: 6)  // The second picture's home.
   _ = mosaic.hang(first)
 
   moved = anywhere(mosaic, design("##/..", "A1", 12).frame.drawing, first.vantage)
-  expect moved.draw() == "=#\n..\n" and moved.frame.left == 2
+  expect moved.draw() == "#=\n..\n" and moved.frame.left == 54 and moved.frame.top == 6
+}
+
+test "the first picture goes top left, and the next ones are spread over the wall" {
+  var mosaic = Wall(), places = List<(Int, Int)>()
+  dot = design("#", "A1", 12)
+  for _ in 0..6 {
+    frame = anywhere(mosaic, dot.frame.drawing, dot.vantage).frame
+    _ = mosaic.hang(wall.Design { ..dot, frame })
+    places.push((Int(frame.left), Int(frame.top)))
+  }
+
+  expect places == [(0, 0), (56, 7), (38, 14), (20, 2), (2, 9), (59, 17)]
 }
 
 type Few = Int where 0 <= it < 4
