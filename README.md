@@ -41,7 +41,7 @@ Each character of the wall is 18 tiles, so many pictures can pass through it. A 
 - A hung picture is stored under the next number, with its artist's name, title, drawing, spot and moment, and at their column and row if they gave those. It lists exactly one tile for each dot, each of those glints from its spot at its moment, and its blanks are reserved.
 - A dot shares a tile that already glints for it, and otherwise takes one. No other tile is taken, so a picture adds no glint to its own blanks, and nothing changes outside its rectangle.
 - Below 1,000 pictures, a drawing that's been given a place is only refused there if one of its dots has no tile to share, and is in a cell that's full or where a tile aimed for it would light an earlier blank. A refusal leaves the wall exactly as it was.
-- Reading a drawing and a command, and the server's choice of a place, are only tested. So are the other reasons to turn a drawing away: the quota, the wall's edge and a failed save.
+- Reading a drawing and a command, that the server picks the best place, and that a preview agrees with `hang`, are only tested. So are the other reasons to turn a drawing away: the quota, the wall's edge and a failed save.
 
 **Every change that the server saves**
 - None turns a claimed tile, darkens a dot, or lights or gives up a reserved blank.
@@ -51,10 +51,12 @@ Each character of the wall is 18 tiles, so many pictures can pass through it. A 
 **Finding**
 - Whoever looks from a picture's spot at its moment finds it, unless they drew it or have found it already. Nobody finds one from more than a pace away. Saving the find is only tested.
 
-**Secrets** (src/secrecy.stet). Given the same tiles, these whole replies are the same wherever and whenever the pictures that you haven't found are meant to be seen:
+**Secrets** (src/secrecy.stet). These whole replies are the same wherever and whenever the pictures that you haven't found are meant to be seen:
 - The list.
-- A look, with its clue and glimpses. The two exceptions are the band of the spot that you're hunting, and whether a picture that's nine tenths lit is within a pace.
-- A preview, and the reply to `hang`, including a refusal.
+- A look, with its clue and glimpses, if the pictures have the same tiles and the same ones glint. The two exceptions are the band of the spot that you're hunting, and whether a picture that's nine tenths lit is within a pace.
+- A preview, and the reply to `hang`, including a refusal, if the same cells glint and the same cells could take a dot.
+
+The place that the server picks for a picture depends on its spot and moment only through which cells glint or could take a dot.
 
 That doesn't make a vantage impossible to work out. The tiles and their reserved blanks show in a look or a preview, so **previewing each moment in turn can reveal a picture's moment with no find.** NOTES.md says just what a visitor can learn, and asks the owner about that. The proofs say nothing of timing, or of what many replies add up to. That the server passes them the right visitor, and announces a find only once it's saved, are only tested.
 

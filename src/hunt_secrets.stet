@@ -2,20 +2,18 @@
 part of hunt
 
 pub spec fn differ_only_in_secrets(one: Wall, other: Wall, finds: Finds, name: Name) -> Bool {
-  identical(one.patches, other.patches)
-    and one.pictures.size() == other.pictures.size()
-    and every number: Int {
-      match (one.pictures.row(number), other.pictures.row(number)) {
-        (some(a), some(b)) => {
-          a.design.title == b.design.title
-            and a.design.artist == b.design.artist
-            and a.tiles == b.tiles
-            and (finds.hides(name, number, a) or a.design.vantage == b.design.vantage)
-        }
-        (none, none) => true
-        else => false
+  one.pictures.size() == other.pictures.size() and every number: Int {
+    match (one.pictures.row(number), other.pictures.row(number)) {
+      (some(a), some(b)) => {
+        a.design.title == b.design.title
+          and a.design.artist == b.design.artist
+          and a.tiles == b.tiles
+          and (finds.hides(name, number, a) or a.design.vantage == b.design.vantage)
       }
+      (none, none) => true
+      else => false
     }
+  }
 }
 
 // Which of the six bands a picture's spot is in, for a visitor at `eye`. In band 0 it can be found.

@@ -83,11 +83,6 @@ fn best_place(surveyed: [Outcome], sketch: Drawing, pictures_hung: Size) -> Prop
   foresee(surveyed, sketch.framed_at(left, top) else panic("it's on the wall"))
 }
 
-pub proof fn reads_only_tiles(one: Wall, other: Wall, vantage: Vantage) {
-  require identical(one.patches, other.patches)
-  claim survey(one, vantage.sight()) == survey(other, vantage.sight())
-}
-
 // Whether the same cells glint for both sights, and the same cells could take a dot.
 pub spec fn offers_agree(one: Wall, sight: Sight, other: Wall, other_sight: Sight) -> Bool {
   every cell: Cell {

@@ -1,8 +1,10 @@
 // Proves what a visitor can't learn about a picture that they haven't found. Nothing calls this.
 //
-// Each proof takes two walls that differ only in the spots and moments of such pictures, and shows
-// that a whole reply is the same for both. So that reply can't have told the visitor which it was.
-// The tiles are the same on both walls, since they're no secret: what they show is the game.
+// Each proof takes two walls that differ in the spots and moments of such pictures, and shows that
+// a whole reply is the same for both. So that reply can't have told the visitor which it was.
+//
+// The walls' tilts and reserved blanks may differ too, since a blank is stored with its picture's
+// spot and flame, and a tilt is aimed by them. They only have to agree in what the visitor may see.
 import ./guests { Name }
 import ./hall { Second, Spot }
 import ./hunt { Finds, are_equally_near, band, differ_only_in_secrets }
@@ -24,9 +26,9 @@ pub proof fn list_keeps_secrets(one: Wall, other: Wall, finds: Finds, name: Name
   hunt.lists_agree(one, other, finds, name, first)
 }
 
-// A look, with its clue and its glimpses, tells nothing about a hidden moment. Of a hidden spot, it
-// tells only the band of the one that's being hunted, and whether a picture that's in sight is
-// within a pace.
+// Beyond which tiles glint, a look, with its clue and its glimpses, tells nothing about a hidden
+// moment. Of a hidden spot, it tells only the band of the one that's being hunted, and whether a
+// picture that's in sight is within a pace.
 pub proof fn look_keeps_secrets(
   one: Wall,
   other: Wall,
@@ -36,6 +38,7 @@ pub proof fn look_keeps_secrets(
   second: Second,
 ) {
   require differ_only_in_secrets(one, other, finds, you.name)
+  require view.glints_agree(one, other, you.spot, looking.flames(you, others, second))
   require are_equally_near(one, other, View(one, you.spot, looking.flames(you, others, second)))
   require if you.quarry is some(number) {
     band(one, number, you.spot) == band(other, number, you.spot)
@@ -47,7 +50,7 @@ pub proof fn look_keeps_secrets(
   }
 
   burning = looking.flames(you, others, second)
-  view.reads_only_tiles(one, other, you.spot, burning)
+  view.views_agree(one, other, you.spot, burning)
   sight = View(one, you.spot, burning)
   hunt.sightings_agree(one, other, finds, you.name, sight)
   hunt.glimpses_agree(one, other, finds, you.name, finds.sightings(one, sight, you.name).glimpsed)
@@ -60,16 +63,17 @@ fn preview(mosaic: Wall, work: Sketch, placement: Placement) -> Outcome {
   :replied(studio.preview(mosaic, work, placement) catch complaint { return :refused(complaint) })
 }
 
-// A preview depends on the tiles, their reserved blanks and the number of pictures, and on nothing
-// else about any picture.
+// A preview tells only which cells glint for its own vantage, which could take a dot, and how many
+// pictures there are.
 pub proof fn preview_keeps_secrets(one: Wall, other: Wall, work: Sketch, placement: Placement) {
-  require identical(one.patches, other.patches), one.pictures.size() == other.pictures.size()
+  require placing.offers_agree(one, placement.vantage.sight(), other, placement.vantage.sight())
+  require one.pictures.size() == other.pictures.size()
   claim if preview(one, work, placement) returns reply
       and preview(other, work, placement) returns other_reply {
     reply == other_reply
   }
 
-  placing.reads_only_tiles(one, other, placement.vantage)
+  placing.surveys_agree(one, placement.vantage.sight(), other, placement.vantage.sight())
 }
 
 fn hang(take mosaic: Wall, artist: Name, work: Sketch, placement: Placement) -> Outcome {
@@ -89,11 +93,12 @@ pub proof fn hang_keeps_secrets(
   work: Sketch,
   placement: Placement,
 ) {
-  require identical(one.patches, other.patches), one.pictures.size() == other.pictures.size()
+  require placing.offers_agree(one, placement.vantage.sight(), other, placement.vantage.sight())
+  require one.pictures.size() == other.pictures.size()
   claim if hang(one, artist, work, placement) returns reply
       and hang(other, artist, work, placement) returns other_reply {
     reply == other_reply
   }
 
-  placing.reads_only_tiles(one, other, placement.vantage)
+  placing.surveys_agree(one, placement.vantage.sight(), other, placement.vantage.sight())
 }

@@ -18,7 +18,12 @@ data Gleam { flame: Flame, slots: List<List<Slot>> } where slots.size == optics.
 pub type View { pub readonly eye: Spot, gleams: List<Gleam> }
 
 pub fn View.new(mosaic: Wall, eye: Spot, flames: [Flame]) -> View {
+  spec in_order = flames.sorted_by(flame => Int(flame.bearer))
   claim result.eye == eye and result.is_of(mosaic, flames)
+  claim result.gleams.size == in_order.size and every at, flame in in_order {
+    result.gleams[at].flame == flame
+      and result.gleams[at].slots == glinting(mosaic, Sight { eye, flame: flame.spot })
+  }
 
   gleams = flames.sorted_by(flame => Int(flame.bearer)).map(flame => {
     Gleam { flame, slots: glinting(mosaic, Sight { eye, flame: flame.spot }) }
@@ -29,6 +34,10 @@ pub fn View.new(mosaic: Wall, eye: Spot, flames: [Flame]) -> View {
 
 fn glinting(mosaic: Wall, sight: Sight) -> List<List<Slot>> {
   claim result.size == optics.cell_count
+  claim every cell: Cell {
+    result[cell] == mosaic.patch(cell).glinting_slots(cell, sight)
+  }
+
   claim every cell: Cell {
     every slot: Slot {
       result[cell].has(slot) == mosaic.patch(cell).glints_at(cell, slot, sight)
@@ -163,7 +172,22 @@ pub proof fn all_count_as_lit(
   }
 }
 
-pub proof fn reads_only_tiles(one: Wall, other: Wall, eye: Spot, flames: [Flame]) {
-  require identical(one.patches, other.patches)
+// Whether each of these flames lights the same tiles on both walls.
+pub spec fn glints_agree(one: Wall, other: Wall, eye: Spot, flames: [Flame]) -> Bool {
+  every flame in flames {
+    every cell: Cell {
+      sight = Sight { eye, flame: flame.spot }
+      one.patch(cell).glinting_slots(cell, sight) == other.patch(cell).glinting_slots(cell, sight)
+    }
+  }
+}
+
+pub proof fn views_agree(one: Wall, other: Wall, eye: Spot, flames: [Flame]) {
+  require glints_agree(one, other, eye, flames)
   claim View(one, eye, flames) == View(other, eye, flames)
+
+  prove every flame in flames {
+    sight = Sight { eye, flame: flame.spot }
+    glinting(one, sight) == glinting(other, sight)
+  }
 }
