@@ -1,49 +1,12 @@
 #!/usr/bin/env python3
 """Runs the built server at its largest: a full wall, 1,000 pictures, a crowd and a kill."""
-import os
 import random
 import re
-import socket
-import subprocess
 import time
-from pathlib import Path
 
-PORT = int(os.environ["PORT"])
-DATA = Path("hall")
-SOLID = "\n".join(["#" * 24] * 12)
+from hall import DATA, SOLID, Player, start_server
+
 CORNERS = "\n".join(["#" + "." * 23] + ["." * 24] * 10 + ["." * 23 + "#"])
-
-
-def start_server():
-    options = ["--listen", f"127.0.0.1:{PORT}", "--data", DATA, "--pictures-per-day", "2000"]
-    server = subprocess.Popen([os.environ["PROGRAM"], *options], stdout=subprocess.PIPE, umask=0)
-    assert server.stdout.readline().startswith(b"listening")
-    return server
-
-
-class Player:
-    def __init__(self, first_line):
-        self.socket = socket.create_connection(("127.0.0.1", PORT), timeout=60)
-        self.welcome = self.ask(first_line)
-
-    def send(self, text):
-        self.socket.sendall(f"{text}\r\n".encode())
-
-    def reply(self):
-        text = ""
-        while not text.endswith("\n> "):
-            part = self.socket.recv(1 << 16)
-            assert part, f"the server hung up after: {text}"
-            text += part.decode()
-        return text
-
-    def ask(self, text):
-        self.send(text)
-        return self.reply()
-
-    def hang(self, rows, place):
-        self.ask(f"draw {'x' * 40}\n{rows}\nend")
-        return self.ask(f"hang {place}")
 
 
 def any_spot():
