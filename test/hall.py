@@ -17,8 +17,8 @@ def start_server():
 
 
 class Player:
-    def __init__(self, first_line):
-        self.socket = socket.create_connection(("127.0.0.1", PORT), timeout=60)
+    def __init__(self, first_line, address="127.0.0.1"):
+        self.socket = socket.create_connection(("127.0.0.1", PORT), 60, (address, 0))
         self.welcome = self.ask(first_line)
 
     def send(self, text):

@@ -1,0 +1,22 @@
+#!/usr/bin/env python3
+"""A million finds by other people don't stop a newcomer from finding a picture."""
+from hall import Player, start_server
+
+server = start_server()
+try:
+    # These all show from the entrance, so each new name finds them as it comes in.
+    artist = Player("artist")
+    while "Hung" in artist.hang("#", "M13 40 1 1"):
+        pass
+
+    for number in range(1_010):
+        guest = Player(f"guest-{number}", address=f"127.0.0.{2 + number // 500}")
+        assert guest.welcome.count("You found") == 995, f"guest {number}: {guest.welcome[-150:]}"
+
+    server.kill()
+    server.wait()
+    server = start_server()
+    newcomer = Player("newcomer")
+    assert "M13 at moment 40 (1011 finders)\nYou have found 995 of" in newcomer.ask("list 1000")
+finally:
+    server.kill()
