@@ -3,7 +3,7 @@ import codec
 import sha256
 import server/store
 
-const max_guests = 100_000
+pub const max_guests = 100_000
 const name_bytes = ascii_set_where(c => c is 'a'..='z' | '0'..='9' | '-' | '_')
 
 pub type Name = Text where 1 <= it.size <= 16 and it.bytes.all(byte => name_bytes.has(byte))

@@ -111,3 +111,7 @@ test "two flames that each light half of a picture don't add up to a find" {
   expect flames.all(flame => View(mosaic, spot("H7"), [flame]).most_lit(tiles) == 2)
   expect View(mosaic, spot("H7"), flames).most_lit(tiles) == 2
 }
+
+test "there's room to save every guest's find of every picture" {
+  expect Finds().finds.max_rows >= guests.max_guests * wall.max_pictures
+}
