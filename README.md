@@ -69,6 +69,7 @@ No change is saved that turns a claimed tile, gives up or lights a reserved blan
 - The optics agree with a separate model in meters and degrees.
 - Confirmed pictures and finds survive crashes, power failures and a bad disk. Names survive a power failure. A name, a picture or a find that can't be saved isn't confirmed.
 - The running server sends a visitor the same bytes for two hiding places, in one script of commands. Other users of the machine can't read the saved wall.
-- The edges of a clue's bands, of both quotas as they refill, and of the limits on a line's length and on idle time. The limits of 100,000 names and a million finds aren't tested.
+- The edges of a clue's bands, of both quotas as they refill, and of the limits on a line's length and on idle time. The limit of 100,000 names isn't tested.
 - Races between players, names and keys, placing, a preview's marks, the map and the commands.
+- The built server with over a million finds. Each million takes about 25 MB of memory.
 - The built server with 1,000 pictures and 200 visitors. A look then takes 7 to 20 ms, depending on the machine, so some 50 to 140 visitors can `watch` at once before the frames come late.

@@ -7,15 +7,14 @@ import ./hall { Spot }
 import ./view { View }
 import ./wall { Design, Picture, Wall }
 
-const max_finds = 1_000_000
 const page_size = 20
 const max_glimpses_named = 3
 const finding_paces = 1
 
 data Find { at: Moment }
 
-// The keys are a picture's number and its finder's name.
-pub type Finds { finds: store.Table<(Int, Text), Find> = store.Table(max_rows: max_finds) }
+// The keys are a picture's number and its finder's name. Those have limits, so this needs none.
+pub type Finds { finds: store.Table<(Int, Text), Find> = store.Table() }
 pub Finds is store.Tables
 
 pub fn Finds.new() -> Finds { Finds {} }

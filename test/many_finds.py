@@ -17,6 +17,6 @@ try:
     server.wait()
     server = start_server()
     newcomer = Player("newcomer")
-    assert "M13 at moment 40 (1011 finders)\nYou have found 995 of" in newcomer.ask("list 1000")
+    assert "M13 at moment 40 (1,011 finders)\nYou have found 995 of" in newcomer.ask("list 1000")
 finally:
     server.kill()
