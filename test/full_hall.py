@@ -1,20 +1,11 @@
 #!/usr/bin/env python3
 """Runs the built server at its largest: a full wall, 1,000 pictures, a crowd and a kill."""
 import random
-import re
 import time
 
-from hall import DATA, SOLID, Player, start_server
+from hall import DATA, SOLID, Player, any_spot, any_vantage, start_server
 
 CORNERS = "\n".join(["#" + "." * 23] + ["." * 24] * 10 + ["." * 23 + "#"])
-
-
-def any_spot():
-    return f"{chr(65 + random.randrange(25))}{random.randint(1, 13)}"
-
-
-def any_vantage():
-    return f"{any_spot()} {random.randrange(60)}"
 
 
 def timed(what, count, work):
@@ -68,7 +59,7 @@ try:
     assert "would be refused: the wall holds 1000" in artist.ask("preview A1 0 1 1")
 
     hunter = Player("hunter")
-    name_and_key = re.search(r"type: (.*)", hunter.welcome).group(1)
+    name_and_key = hunter.name_and_key()
     assert corner_by_candle(hunter) == SOLID.split()
     finds = hunter.ask("list 981")
     assert finds.count("A1 at moment 0 (1 finder)") == 20

@@ -1,5 +1,7 @@
 """What the scripts share: starting the built server, and playing on it."""
 import os
+import random
+import re
 import socket
 import subprocess
 from pathlib import Path
@@ -21,6 +23,9 @@ class Player:
         self.socket = socket.create_connection(("127.0.0.1", PORT), 60, (address, 0))
         self.welcome = self.ask(first_line)
 
+    def name_and_key(self):
+        return re.search(r"type: (.*)", self.welcome).group(1)
+
     def send(self, text):
         self.socket.sendall(f"{text}\r\n".encode())
 
@@ -39,3 +44,11 @@ class Player:
     def hang(self, rows, place):
         self.ask(f"draw {'x' * 40}\n{rows}\nend")
         return self.ask(f"hang {place}")
+
+
+def any_spot():
+    return f"{chr(65 + random.randrange(25))}{random.randint(1, 13)}"
+
+
+def any_vantage():
+    return f"{any_spot()} {random.randrange(60)}"
