@@ -20,8 +20,9 @@ def start_server():
 
 class Player:
     def __init__(self, first_line, address="127.0.0.1"):
+        """With no first line, the player stands at the door, and has read the greeting."""
         self.socket = socket.create_connection(("127.0.0.1", PORT), 60, (address, 0))
-        self.welcome = self.ask(first_line)
+        self.welcome = self.ask(first_line) if first_line else self.reply("been before.\n")
 
     def name_and_key(self):
         return re.search(r"type: (.*)", self.welcome).group(1)
@@ -29,9 +30,9 @@ class Player:
     def send(self, text):
         self.socket.sendall(f"{text}\r\n".encode())
 
-    def reply(self):
+    def reply(self, ending="\n> "):
         text = ""
-        while not text.endswith("\n> "):
+        while not text.endswith(ending):
             part = self.socket.recv(1 << 16)
             assert part, f"the server hung up after: {text}"
             text += part.decode()
