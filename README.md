@@ -72,4 +72,5 @@ No change is saved that turns a claimed tile, gives up or lights a reserved blan
 - The edges of a clue's bands, of both quotas as they refill, and of the limits on a line's length and on idle time. The limit of 100,000 names isn't tested.
 - Races between players, names and keys, placing, a preview's marks, the map and the commands.
 - The built server with over a million finds. Each million takes about 25 MB of memory.
-- The built server with 1,000 pictures and 200 visitors. A look then takes 7 to 20 ms, depending on the machine, so some 50 to 140 visitors can `watch` at once before the frames come late.
+- The built server with 1,000 pictures and 200 visitors. A look then takes 5 to 20 ms, depending on the machine, so some 50 to 200 visitors can `watch` at once before the frames come late.
+- Addresses take turns. With 800 connections from one address watching, a visitor from another still gets each moment on time.

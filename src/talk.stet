@@ -4,6 +4,7 @@ import server/listener
 import ./door
 import ./protocol
 import ./studio { Quota }
+import ./turns
 import ./visit { Visit }
 
 pub const options: listener.Options = listener.Options {
@@ -16,12 +17,14 @@ pub const options: listener.Options = listener.Options {
 pub fn handle_connection(edit connection: listener.Connection, pictures_per_day: Int) {
   name = door.admit(edit connection) else return
   var visit = Visit(name, Quota { address: "{connection.source()}", pictures_per_day })
+  turns.wait_for_turn(connection)
   connection.send(visit.look())
   connection.send("Pictures are hidden in the gold. Type help.\n")
   loop {
     connection.send("> ")
     connection.mark_idle()
     line = connection.read_line(protocol.max_line_size).utf8_lossy()
+    turns.wait_for_turn(connection)
 
     // A slip of the fingers doesn't end a visit. The door has kept other protocols out.
     {

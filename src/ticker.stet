@@ -2,6 +2,7 @@
 import tasks
 import server/listener
 import ./hall { Second }
+import ./turns
 
 const never_woken = tasks.Notify.new()
 
@@ -20,6 +21,7 @@ pub fn Ticker.tick(edit self, edit connection: listener.Connection) -> Bool {
   delay = max(@next_at - Clock.monotonic(), 0s)
   if connection.wait_for_input_or(never_woken, delay, () => false) is :input { return false }
 
+  turns.wait_for_turn(connection)
   @second = (@second + 1) % hall.circuit_seconds
   @next_at += 1s
   true
