@@ -11,9 +11,10 @@ DATA = Path("hall")
 SOLID = "\n".join(["#" * 24] * 12)
 
 
-def start_server():
+def start_server(log=None):
     options = ["--listen", f"127.0.0.1:{PORT}", "--data", DATA, "--pictures-per-day", "2000"]
-    server = subprocess.Popen([os.environ["PROGRAM"], *options], stdout=subprocess.PIPE, umask=0)
+    command = [os.environ["PROGRAM"], *options]
+    server = subprocess.Popen(command, stdout=subprocess.PIPE, stderr=log, umask=0)
     assert server.stdout.readline().startswith(b"listening")
     return server
 
