@@ -53,5 +53,6 @@
 - A bad name, a wrong key, a line over 256 bytes, a line left unfinished for a minute or 30 idle
   minutes ends a connection. A mistyped command doesn't. Any input ends a `watch` or a `wait`.
 - When the server is busy, addresses take turns, and one address's connections wait for each other.
+- The hall admits four connections for each MB of the server's memory, and tells the rest it's full.
 - The hall holds 1,000 pictures and 100,000 names, and each name may find every picture. An address
   may sign 500 names a day. Its quota of pictures refills through the day, and a restart resets both.

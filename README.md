@@ -73,4 +73,5 @@ No change is saved that turns a claimed tile, gives up or lights a reserved blan
 - Races between players, names and keys, placing, a preview's marks, the map and the commands.
 - The built server with over a million finds. Each million takes about 25 MB of memory.
 - The built server with 1,000 pictures and 200 visitors. A look then takes 5 to 20 ms, depending on the machine, so some 50 to 200 visitors can `watch` at once before the frames come late.
+- Clients that never read their replies don't use up the server's memory.
 - Addresses take turns. With 800 connections from one address watching, a visitor from another still gets each moment on time.

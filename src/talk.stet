@@ -12,6 +12,7 @@ pub const options: listener.Options = listener.Options {
   request_read_timeout: 60s,
   shutdown_timeout: 4s,
   files_per_connection: 0,
+  memory_per_connection: 128 << 10,  // A client that stops reading leaves 64 KB of replies unsent.
 }
 
 pub fn handle_connection(edit connection: listener.Connection, pictures_per_day: Int) {
