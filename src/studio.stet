@@ -107,6 +107,16 @@ pub fn hang_on(edit mosaic: Wall, artist: Name, work: Sketch, placement: Placeme
       }
   }
 
+  // It goes in the place that a preview proposes, and is refused only if there's no room there.
+  claim if propose(old mosaic, work, placement) returns proposed {
+    succeeds
+        == (old mosaic.pictures.size() < 1_000
+          and (old mosaic).has_offers(proposed.frame, placement.vantage.sight()))
+      and if succeeds {
+        mosaic.pictures.row(old mosaic.pictures.size() + 1)?.design.frame == some(proposed.frame)
+      }
+  }
+
   proposal = propose(mosaic, work, placement)
   design = Design { title: work.title, artist, vantage: placement.vantage, frame: proposal.frame }
   number = mosaic.hang(design) catch refusal {
