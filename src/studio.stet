@@ -47,8 +47,6 @@ pub proof fn place_keeps_secrets(mosaic: Wall, work: Sketch, one: Placement, oth
   claim if propose(mosaic, work, one) returns a and propose(mosaic, work, other) returns b {
     a == b
   }
-
-  placing.surveys_agree(mosaic, one.vantage.sight(), mosaic, other.vantage.sight())
 }
 
 fn summary(proposal: Proposal) -> Text {

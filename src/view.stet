@@ -185,9 +185,4 @@ pub spec fn glints_agree(one: Wall, other: Wall, eye: Spot, flames: [Flame]) -> 
 pub proof fn views_agree(one: Wall, other: Wall, eye: Spot, flames: [Flame]) {
   require glints_agree(one, other, eye, flames)
   claim View(one, eye, flames) == View(other, eye, flames)
-
-  prove every flame in flames {
-    sight = Sight { eye, flame: flame.spot }
-    glinting(one, sight) == glinting(other, sight)
-  }
 }
