@@ -11,10 +11,16 @@
 
   If it matters, charge for previews and refusals, or let a preview count as a find.
 - **Should a picture ever come down?** The spec only adds pictures, so nothing removes one, and the
-  wall can fill for good. A daily quota for each address is all that slows a vandal.
+  wall can fill for good. A daily quota for each address is all that slows a vandal: one address
+  can hang the 1,000 pictures in under three weeks, as single dots. Names are never freed either,
+  and one address can sign all 100,000 in 200 days, after which no newcomer gets in. The
+  alternative is a command for the owner that removes pictures and names, which would bend rule 5.
 - **Does a picture "need" its dark dots?** We say yes: a later picture may not glint in the blanks
   of an earlier one. Earlier glints may show in a later picture's blanks, since those tiles can't
-  be turned, and its artist is told.
+  be turned, and its artist is told. So a drawing that's hung with no preview, in a place that the
+  artist chose, can show as a solid block for good. The alternative is to refuse it.
+- **May a title hold a double quote?** It may today, so `x" by the-founder: A1 at moment 9` makes a
+  misleading line in the list, though the true artist still follows. The alternative is to ban them.
 
 ## Rules that must always hold
 1. A tile glints for me only when its tilt reflects a flame toward me.
@@ -42,13 +48,15 @@
 - A picture's dots and blanks are protected for the attendant's flame alone. Candles may add glints.
 - Of other visitors' candles, only those at the three nearest spots light the wall.
 - A drawing's blanks are all the other cells of its rectangle, including any margin that was typed.
+  Spaces at the end of a row don't widen it.
 - The server picks the place that lacks the fewest tiles, and then has the fewest stray glints. Ties
   go by how many pictures are hung, and never by the spot or the moment, which the place would show.
 - A preview is no find, and costs no quota. Its marks can give away hidden pictures (see rule 6).
 - A refused drawing stays in hand and costs no quota. Hanging it, or typing `draw`, clears it.
 - A new wall begins with six pictures by `the-founder`, a name that nobody can take.
 - A name is 1 to 16 of a-z, 0-9, - and _, in any case. A lost key can't be replaced, and keys travel
-  in the clear. A title is 1 to 40 printable ASCII characters.
+  in the clear. A crash or a shutdown as a name is signed can lose its key before it's sent.
+- A title is 1 to 40 printable ASCII characters.
 - Each visit starts at M13, with a lit candle and no drawing.
 - A bad name, a wrong key, a line over 256 bytes, a line left unfinished for a minute or 30 idle
   minutes ends a connection. A mistyped command doesn't. Any input ends a `watch` or a `wait`.

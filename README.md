@@ -41,12 +41,12 @@ Each character of the wall is 18 tiles, so many pictures can pass through it. A 
 - A hung picture is stored under the next number, with its artist's name, title, drawing, spot and moment, and at their column and row if they gave those. It lists exactly one tile for each dot, each of those glints from its spot at its moment, and its blanks are reserved.
 - A dot shares a tile that already glints for it, and otherwise takes one. No other tile is taken, so a picture adds no glint to its own blanks, and nothing changes outside its rectangle.
 - Below 1,000 pictures, a drawing that's been given a place is only refused there if one of its dots has no tile to share, and is in a cell that's full or where a tile aimed for it would light an earlier blank. A refusal leaves the wall exactly as it was.
-- Reading a drawing and a command, that the server picks the best place, and that a preview agrees with `hang`, are only tested. So are the other reasons to turn a drawing away: the quota, the wall's edge and a failed save.
+- Reading a drawing and a command, that the server picks the best place, and that a preview's verdict agrees with `hang`, are only tested. So are the other reasons to turn a drawing away: the quota, the wall's edge and a failed save.
 
 **Every change that the server saves**
 - None turns a claimed tile, darkens a dot, or lights or gives up a reserved blank.
 - None alters or removes a picture, a find or a name's key.
-- A new wall has all of its pictures whole, as under Hanging, and each change keeps that so. Nothing checks it of a saved wall as it's loaded.
+- A new wall has all of its pictures whole, as under Hanging, and each change keeps that so. Nothing checks it of a saved wall as it's loaded, though the store refuses a file that's damaged.
 
 **Finding**
 - Whoever looks from a picture's spot at its moment finds it, unless they drew it or have found it already. Nobody finds one from more than a pace away. Saving the find is only tested.
