@@ -1,24 +1,6 @@
 # Notes
 
 ## Open questions
-- **May a preview show the tiles of a hidden picture?** It does today, and so does a refused `hang`.
-  Preview a solid block at each moment, and the picture shows whole at its own, with no find. We
-  read rule 6 as "told", and kept this, since every fix that we saw costs artists and closes little:
-  - Hiding the marks isn't enough. The bare "would be refused" points to the moment too.
-  - A preview that ignored hidden pictures would promise places that `hang` then refuses, and that
-    refusal, which the spec requires, would still point to it.
-  - A glimpse from two paces away gives the same moment with no find, and that's the game.
-
-  If it matters, charge for previews and refusals, or let a preview count as a find.
-- **Should a picture ever come down?** The spec only adds pictures, so nothing removes one, and the
-  wall can fill for good. A daily quota for each address is all that slows a vandal: one address
-  can hang the 1,000 pictures in under three weeks, as single dots. Names are never freed either,
-  and one address can sign all 100,000 in 200 days, after which no newcomer gets in. The
-  alternative is a command for the owner that removes pictures and names, which would bend rule 5.
-- **Does a picture "need" its dark dots?** We say yes: a later picture may not glint in the blanks
-  of an earlier one. Earlier glints may show in a later picture's blanks, since those tiles can't
-  be turned, and its artist is told. So a drawing that's hung with no preview, in a place that the
-  artist chose, can show as a solid block for good. The alternative is to refuse it.
 - **May a title hold a double quote?** It may today, so `x" by the-founder: A1 at moment 9` makes a
   misleading line in the list, though the true artist still follows. The alternative is to ban them.
 
@@ -49,13 +31,17 @@
 - Of other visitors' candles, only those at the three nearest spots light the wall.
 - A drawing's blanks are all the other cells of its rectangle, including any margin that was typed.
   Spaces at the end of a row don't widen it.
+- A picture needs its blanks, so a later one may not glint in them. Earlier glints may show in a
+  later picture's blanks. It's hung all the same, and the reply counts those strays.
 - The server picks the place that lacks the fewest tiles, and then has the fewest stray glints. Ties
   go by how many pictures are hung, and never by the spot or the moment, which the place would show.
-- A preview is no find, and costs no quota. Its marks can give away hidden pictures (see rule 6).
+- A preview is no find, and costs no quota. It may show a hidden picture's tiles, and so may a
+  refusal (see rule 6).
 - A refused drawing stays in hand and costs no quota. Hanging it, or typing `draw`, clears it.
 - A new wall begins with six pictures by `the-founder`, a name that nobody can take.
 - A name is 1 to 16 of a-z, 0-9, - and _, in any case. A lost key can't be replaced, and keys travel
   in the clear. A crash or a shutdown as a name is signed can lose its key before it's sent.
+- Names are never freed, and no picture is taken down.
 - A title is 1 to 40 printable ASCII characters.
 - Each visit starts at M13, with a lit candle and no drawing.
 - A bad name, a wrong key, a line over 256 bytes, a line left unfinished for a minute or 30 idle

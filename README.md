@@ -58,7 +58,7 @@ Each character of the wall is 18 tiles, so many pictures can pass through it. A 
 
 The place that the server picks for a picture depends on its spot and moment only through which cells glint or could take a dot.
 
-That doesn't make a vantage impossible to work out. The tiles and their reserved blanks show in a look or a preview, so **previewing each moment in turn can reveal a picture's moment with no find.** NOTES.md says just what a visitor can learn, and asks the owner about that. The proofs say nothing of timing, or of what many replies add up to. That the server passes them the right visitor, and announces a find only once it's saved, are only tested.
+That doesn't make a vantage impossible to work out. The tiles and their reserved blanks show in a look or a preview, so **previewing each moment in turn can reveal a picture's moment with no find.** NOTES.md says just what a visitor can learn. The proofs say nothing of timing, or of what many replies add up to. That the server passes them the right visitor, and announces a find only once it's saved, are only tested.
 
 The proofs take the store's tables on trust, and most say nothing of a call that panics.
 

@@ -470,7 +470,7 @@ fn refused_moments() -> List<Int> {
   moments.filter(second => send("bo", "preview H7 {second} 19 8").contains("It would be refused"))
 }
 
-// This records a known way to work a moment out. See the top of NOTES.md.
+// This records a way to work a moment out, which rule 6 in NOTES.md allows.
 test "a preview, a refusal and a glimpse show a hidden picture's tiles, but none is a find" {
   with_server(() => {
     for name in ["ann", "bo"] { _ = enter(name) }
