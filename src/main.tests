@@ -1,14 +1,38 @@
 // These tests run the real main on a simulated network, disk and clock.
 import tasks
+import server/rules
+import server/saved_state
 import server/scenarios {
   checkpoint, close, power_loss, send_sigterm, set_disk_fault, start, wait, write_bytes,
   write_bytes_until,
 }
+import ./guests { Name }
+import ./state { State }
 
 with scenarios
 
-fn with_server(scenario: fn()) {
-  scenarios.run(main, settings: ["--listen", "127.0.0.1:8090", "--pictures-per-day", "3"], scenario)
+const flags: [Str] = ["--listen", "127.0.0.1:8090", "--pictures-per-day", "3"]
+
+fn with_server(scenario: fn()) { scenarios.run(main, settings: flags, scenario) }
+
+// Saves a new wall with what `prepare` adds to it, and then starts the server on that.
+fn with_saved_wall(prepare: pure fn(edit State), scenario: fn()) {
+  scenarios.run(() => {
+    with saved_state.Store = database.open_in("data") {
+      database.change(rules.no_caller(), (saved, _) => {
+        saved.found_hall("the founder's key")
+        prepare(edit saved)
+      })
+
+      database.close()
+    }
+
+    main()
+  }, settings: flags, scenario)
+}
+
+fn add_guest(edit saved: State, name: Str) {
+  _ = saved.guest_book.sign(Name.of(name) else panic("not a name"), "key-of-{name}")
 }
 
 // Sends a line on the named connection, which stays open, and returns the reply.
@@ -71,6 +95,79 @@ test "a name that can't be saved gets no key, and stays free" {
       and reply.is_closed()
     set_disk_fault(:ok)
     expect send("second try", "ann").contains("Welcome, ann.")
+  })
+}
+
+const door_help = "A name is 1 to 16 of a-z, 0-9, - and _. Type one to come in, or quit to leave.\n"
+const name_is_taken = "That name is taken. Add its key, or type another.\n"
+
+// Connects, and reads the greeting.
+fn knock(connection: Str) {
+  expect write_bytes(connection, "", 1s).bytes().ends_with("if you've been before.\n")
+}
+
+// Sends a line that should end the connection, and returns the reply.
+fn send_last(connection: Str, line: Str) -> Text {
+  reply = write_bytes(connection, "{line}\n", 10s)
+  expect reply.is_closed()
+  reply.bytes().utf8_lossy()
+}
+
+test "help at the door says what a name is, and waits for one" {
+  with_server(() => {
+    knock("ann")
+    for line in ["help", "?", " HELP "] { expect send("ann", line) == door_help }
+    expect send("ann", "ann").starts_with("Welcome, ann. To come back another day, type: ann ")
+  })
+}
+
+test "quit at the door says good night, to each who types it" {
+  with_server(() => {
+    for (connection, line) in [("first", "Quit"), ("second", "quit")] {
+      knock(connection)
+      expect send_last(connection, line) == "Good night.\n"
+    }
+  })
+}
+
+test "help and quit work after a name that's taken" {
+  with_server(() => {
+    knock("ann")
+    expect send("ann", "the-founder") == name_is_taken
+    expect send("ann", "help") == door_help
+    expect send_last("ann", "quit") == "Good night.\n"
+  })
+}
+
+test "a guest who is already named help or quit comes in by their key" {
+  with_saved_wall(
+    saved => {
+      for name in ["help", "quit"] { add_guest(edit saved, name) }
+    },
+    () => {
+      for name in ["help", "quit"] {
+        knock(name)
+        expect send(name, "{name} key-of-{name}").starts_with("Welcome back, {name}.\n")
+      }
+
+      for connection in ["asker", "leaver"] { knock(connection) }
+      expect send("asker", "help") == door_help
+      expect send("asker", "helper").starts_with("Welcome, helper.")
+      expect send_last("leaver", "quit") == "Good night.\n"
+    },
+  )
+}
+
+test "help, ? or quit with another word is read as a name and a key" {
+  with_server(() => {
+    knock("ann")
+    wrong_key = "That isn't the key to that name. A name is one word.\n"
+    (line, reply) = each(
+      ("help me", wrong_key),
+      ("quit now", wrong_key),
+      ("? ?", "A name is 1 to 16 of a-z, 0-9, - and _.\n"),
+    )
+    expect send_last("ann", line) == reply
   })
 }
 
