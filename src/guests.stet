@@ -21,6 +21,9 @@ pub fn GuestBook.has(self, name: Name) -> Bool { @guests.has(name) }
 
 // Returns false if the name is taken.
 pub fn GuestBook.sign(edit self, name: Name, key: Str) -> Bool {
+  // Asking for help or leaving never signs a name. An older wall may have these two already.
+  proved require name != "help" and name != "quit"
+
   if @has(name) { return false }
   @guests.insert(name, Guest { key_hash: sha256.sha256(key) })
   true

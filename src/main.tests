@@ -3,8 +3,8 @@ import tasks
 import server/rules
 import server/saved_state
 import server/scenarios {
-  checkpoint, close, power_loss, send_sigterm, set_disk_fault, start, wait, write_bytes,
-  write_bytes_until,
+  checkpoint, close, power_loss, send_sigterm, set_disk_fault, start, stored_rows, wait,
+  write_bytes, write_bytes_until,
 }
 import ./guests { Name }
 import ./state { State }
@@ -158,6 +158,43 @@ test "a guest who is already named help or quit comes in by their key" {
   )
 }
 
+// How a word is typed: which letters are capitals, and the spaces around it.
+type Gap = Int where 0 <= it <= 2
+data Typing { capitals: [Bool; 4], before: Gap, after: Gap, has_tab: Bool, has_return: Bool }
+
+fn Typing.of(self, word: Str) -> Text {
+  var line = (if @has_tab { "\t" } else { "" }) + " ".repeat(@before)
+  for at, letter in word.bytes {
+    line.push(if @capitals[at] { letter.upper_ascii() } else { letter })
+  }
+
+  line + " ".repeat(@after) + if @has_return { "\r" } else { "" }
+}
+
+// Each kind of line after which the door still waits.
+table Dawdle | word: Str | answer: Str {
+  help       | "help"    | door_help
+  question   | "?"       | door_help
+  taken      | "bo"      | name_is_taken
+  blank      | ""        | ""
+}
+
+test "however and whenever they're typed at the door, help and quit save nothing" (
+  lines: [(Dawdle, Typing); 4],
+  leaving: Typing,
+) {
+  with_server(() => {
+    _ = enter("bo")
+    book = stored_rows("guest_book.guests")
+    expect book.size == 2
+
+    knock("ann")
+    for (dawdle, typing) in lines { expect send("ann", typing.of(dawdle.word)) == dawdle.answer }
+    expect send_last("ann", leaving.of("quit")) == "Good night.\n"
+    expect stored_rows("guest_book.guests") == book
+  })
+}
+
 test "help, ? or quit with another word is read as a name and a key" {
   with_server(() => {
     knock("ann")
@@ -195,6 +232,19 @@ test "an address can sign 500 names a day, and its old names still work after th
     expect not can_sign("late")
     wait(20m)
     expect can_sign("late")
+  })
+}
+
+test "help and quit don't use an address's share of names, and work when it's spent" {
+  set_time_limit(120s)
+  with_server(() => {
+    for number in 1..=500 {
+      expect send_last("asker {number}", "help\n?\nquit").ends_with("{door_help}Good night.\n")
+      expect can_sign("guest-{number}")
+    }
+
+    expect not can_sign("late")
+    expect send_last("asker", "help\nquit").ends_with("{door_help}Good night.\n")
   })
 }
 
