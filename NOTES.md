@@ -19,6 +19,7 @@
    - The map shows where every visitor stands, including an artist at their own picture.
    - Nothing else that they're sent depends on the spot or the moment. But both can be worked out
      from those answers, by walking and trying.
+7. Asking for help or leaving at the door never signs a name.
 
 ## Other rules
 - The moment is the second hand of the server's clock.
@@ -41,6 +42,8 @@
 - A new wall begins with six pictures by `the-founder`, a name that nobody can take.
 - A name is 1 to 16 of a-z, 0-9, - and _, in any case. A lost key can't be replaced, and keys travel
   in the clear. A crash or a shutdown as a name is signed can lose its key before it's sent.
+- At the door, `help`, `?` and `quit` count only alone on a line, in any case, and cost no quota.
+  With a second word, `help` or `quit` is a name, so whoever already holds one comes in by its key.
 - Names are never freed, and no picture is taken down.
 - A title is 1 to 40 printable ASCII characters.
 - Each visit starts at M13, with a lit candle and no drawing.

@@ -7,7 +7,7 @@ A shared wall of 23,328 gold tiles, served over TCP. An attendant carries a cand
 Connect with any line client, such as `nc 127.0.0.1 7000`, in a window of at least 80 by 24. The wall is saved in `./data`, or in `--data DIR`. One address may hang 50 pictures a day, or `--pictures-per-day N`.
 
 ## Playing
-Type a name, and keep the key that you're given if you want to come back as the same person. You then see the wall. A tile shows as `#` if it reflects the attendant's flame to you, `*` for your own and `.` for another visitor's. `help` lists the commands, and `map` shows the floor, from A1 to Y13.
+Type a name, and keep the key that you're given if you want to come back as the same person. (`help` and `quit` work at the door too, so they can't be signed.) You then see the wall. A tile shows as `#` if it reflects the attendant's flame to you, `*` for your own and `.` for another visitor's. `help` lists the commands, and `map` shows the floor, from A1 to Y13.
 
 **To hunt,** choose a picture, walk until you're *burning*, and watch the attendant go by. Or `drop` your candle somewhere, walk away, and light the wall from there yourself.
 
@@ -32,6 +32,9 @@ Type a name, and keep the key that you're given if you want to come back as the 
 Each character of the wall is 18 tiles, so many pictures can pass through it. A dot shares a tile that already glints the right way, and otherwise tilts a free one. The wall begins to refuse ordinary drawings when it has about 150 to 200.
 
 ## What's proved
+**The door**
+- The names `help` and `quit` are never signed. What the door replies to them, and that they cost none of an address's names, are only tested.
+
 **Glints**
 - A look marks a cell just when one of its tiles reflects a flame to within 5 degrees of your eye, by the law of reflection. The attendant's mark comes first, then yours, then another visitor's. Which visitors' candles count, and reading the clock, are only tested.
 - An aimed tile always glints, and an unclaimed one, which lies flat, never does. That's for every tile, eye and flame.

@@ -14,7 +14,9 @@ const greeting = """
 
   """
 
-// Returns none if the player was turned away.
+const name_rule = "A name is 1 to 16 of a-z, 0-9, - and _."
+
+// Returns none if the player left, or was turned away.
 pub fn admit(edit connection: listener.Connection) -> Name? {
   connection.send(greeting)
   loop {
@@ -22,6 +24,8 @@ pub fn admit(edit connection: listener.Connection) -> Name? {
     line = connection.read_line(protocol.max_line_size).utf8_lossy().lower_ascii()
     match line.words().list() {
       [] => {}
+      ["help" | "?"] => connection.send("{name_rule} Type one to come in, or quit to leave.\n")
+      ["quit"] => return turn_away(edit connection, "Good night.")
       [word] if Name.of(word) is some(name) => {
         if not database.state().guest_book.has(name) { return sign(edit connection, name) }
         connection.send("That name is taken. Add its key, or type another.\n")
@@ -34,12 +38,14 @@ pub fn admit(edit connection: listener.Connection) -> Name? {
         connection.send("Welcome back, {name}.\n")
         return name
       }
-      else => return turn_away(edit connection, "A name is 1 to 16 of a-z, 0-9, - and _.")
+      else => return turn_away(edit connection, name_rule)
     }
   }
 }
 
 fn sign(edit connection: listener.Connection, name: Name) -> Name? {
+  proved require name != "help" and name != "quit"
+
   if not rate.spend(new_names, "{connection.source()}", 1) {
     return turn_away(edit connection, "Your address has signed too many names today.")
   }
