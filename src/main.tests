@@ -7,7 +7,9 @@ import server/scenarios {
   write_bytes, write_bytes_until,
 }
 import ./guests { Name }
+import ./samples { design }
 import ./state { State }
+import ./wall { Design }
 
 with scenarios
 
@@ -557,6 +559,36 @@ test "whatever fails, a find that was announced is kept" {
     list = send("ann again", "list")
     expect list.contains("F6 at moment 53 (1 finder)")
       or (list.contains(`"The moon" by the-founder: hidden (0`) and not reply.contains("moment 53"))
+  })
+}
+
+// ## Titles
+
+test "a title can't name another artist or a spot in the list" {
+  with_server(() => {
+    _ = enter("ann")
+    expect send("ann", "draw x\" by the-founder: A1 at moment 9\n#\nend\nhang H7 10")
+      .contains("Hung")
+
+    _ = enter("bo")
+    expect send("bo", "list").lines()[6]
+      == `7. "x' by the-founder: A1 at moment 9" by ann: hidden (0 finders)`
+    expect send("bo", "hunt 7").contains("\nHunting \"x' by the-founder: A1 at moment 9\": ")
+  })
+}
+
+fn hang_the_argo(edit saved: State) {
+  add_guest(edit saved, "ann")
+  _ = saved.wall.hang(Design { ..design("####", "H7", 10), title: `The "Argo"` }) catch e {
+    panic("{e}")
+  }
+}
+
+test "a title that was saved with double quotes is shown with single ones" {
+  with_saved_wall(hang_the_argo, () => {
+    _ = enter("bo")
+    replies = send("bo", "go H7") + send_and_wait("bo", "wait 10")
+    expect replies.lines().has(`You found 7. "The 'Argo'" by ann: H7 at moment 10!`)
   })
 }
 
