@@ -77,12 +77,16 @@ pub fn Finds.sightings(self, mosaic: Wall, sight: View, name: Name) -> Sightings
 }
 
 pub fn glimpses(mosaic: Wall, numbers: [Int]) -> Text {
+  claim result.bytes.count_of('"') == 2 * min(numbers.size, 3)
+
   titles = numbers.first_items(max_glimpses_named)
     .map(number => { "\"{mosaic.picture(number).design.title}\" (hunt {number})" })
   "You glimpse {titles.join(", ")}, meant to be seen from elsewhere.\n"
 }
 
 pub fn caption(number: Int, design: Design, is_known: Bool) -> Text {
+  claim result.bytes.count_of('"') == 2
+
   place = if is_known { design.vantage.describe() } else { "hidden" }
   "{number}. \"{design.title}\" by {design.artist}: {place}"
 }
@@ -137,6 +141,8 @@ table warmth(paces: Int) -> Str {
 }
 
 pub fn clue(picture: Picture, sight: View) -> Text {
+  claim result.bytes.count_of('"') == 2
+
   "Hunting \"{picture.design.title}\": {warmth(sight.eye.paces_to(picture.design.vantage.spot))}. "
     + "{sight.most_lit(picture.tiles)} of its {picture.tiles.size} tiles glint.\n"
 }

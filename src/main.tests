@@ -592,6 +592,42 @@ test "a title that was saved with double quotes is shown with single ones" {
   })
 }
 
+// Ann hangs a picture, and Bo tracks it down. Returns every line that the two of them are sent.
+fn lines_about(title: Str) -> List<Text> {
+  var sent = ""
+  with_server(() => {
+    for name in ["ann", "bo"] { _ = enter(name) }
+    sent.add(send("ann", "draw {title}\n####\nend\npreview H7 10\nhang H7 10\nlist\nhunt 7\nmap"))
+    sent.add(send("bo", "list\nhunt 7\ngo M2\ndrop\ngo H9\nmap\ngo H7\nlist"))
+  })
+
+  sent.lines().map(line => "{line}")
+}
+
+// Half of these are double quotes.
+type Printable = u8 where ' ' <= it <= '~'
+data TitleMark { is_quote: Bool, other: Printable }
+
+test "a title changes nothing that's sent, outside of its own two double quotes" (
+  first: TitleMark,
+  rest: List<TitleMark>,
+) {
+  var typed = "", shown = ""
+  for mark in [first] + rest.first_items(39) {
+    typed.push(if mark.is_quote { '"' } else { mark.other })
+    shown.push(if mark.is_quote or mark.other == '"' { '\'' } else { mark.other })
+  }
+
+  if typed.is_blank() { return }  // That's no title.
+
+  plain = lines_about("Plain")
+  for kind in [`7. "Plain" by`, `Hunting "Plain"`, `"Plain" (hunt 7)`, `You found 7. "Plain"`] {
+    expect plain.any(line => line.contains(kind))
+  }
+
+  expect lines_about(typed) == plain.map(line => line.replace(`"Plain"`, "\"{shown.trim()}\""))
+}
+
 // ## Secrets
 
 // Ann hides picture 8 on the tiles of picture 7, so that the tiles are the same whichever vantage
