@@ -1,8 +1,7 @@
 # Notes
 
 ## Open questions
-- **May a title hold a double quote?** It may today, so `x" by the-founder: A1 at moment 9` makes a
-  misleading line in the list, though the true artist still follows. The alternative is to ban them.
+None.
 
 ## Rules that must always hold
 1. A tile glints for me only when its tilt reflects a flame toward me.
@@ -20,6 +19,8 @@
    - Nothing else that they're sent depends on the spot or the moment. But both can be worked out
      from those answers, by walking and trying.
 7. Asking for help or leaving at the door never signs a name.
+8. Whatever its title, a picture is shown between just two double quotes, and what follows them is
+   the server's own.
 
 ## Other rules
 - The moment is the second hand of the server's clock.
@@ -45,7 +46,8 @@
 - At the door, `help`, `?` and `quit` count only alone on a line, in any case, and cost no quota.
   With a second word, `help` or `quit` is a name, so whoever already holds one comes in by its key.
 - Names are never freed, and no picture is taken down.
-- A title is 1 to 40 printable ASCII characters.
+- A title is 1 to 40 printable ASCII characters. It's saved as it was typed, and each double quote
+  in it is shown as a single one.
 - Each visit starts at M13, with a lit candle and no drawing.
 - A bad name, a wrong key, a line over 256 bytes, a line left unfinished for a minute or 30 idle
   minutes ends a connection. A mistyped command doesn't. Any input ends a `watch` or a `wait`.

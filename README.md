@@ -54,6 +54,9 @@ Each character of the wall is 18 tiles, so many pictures can pass through it. A 
 **Finding**
 - Whoever looks from a picture's spot at its moment finds it, unless they drew it or have found it already. Nobody finds one from more than a pace away. Saving the find is only tested.
 
+**Titles**
+- A picture's caption in the list or a find, its clue and its glimpse each have just two double quotes, whatever its title. That the title is between them, and changes nothing else that's sent, is only tested.
+
 **Secrets** (src/secrecy.stet). These whole replies are the same wherever and whenever the pictures that you haven't found are meant to be seen:
 - The list.
 - A look, with its clue and glimpses, if the pictures have the same tiles and the same ones glint. The two exceptions are the band of the spot that you're hunting, and whether a picture that's nine tenths lit is within a pace.

@@ -5,7 +5,7 @@ import server/store
 import ./guests { Name }
 import ./hall { Spot }
 import ./view { View }
-import ./wall { Design, Picture, Wall }
+import ./wall { Design, Picture, Title, Wall }
 
 const page_size = 20
 const max_glimpses_named = 3
@@ -76,11 +76,18 @@ pub fn Finds.sightings(self, mosaic: Wall, sight: View, name: Name) -> Sightings
   }
 }
 
+// A title's own double quotes become single ones, or the rest of it could pass for our words.
+fn quoted(title: Title) -> Text { "\"{title.replace("\"", "'")}\"" }
+
 pub fn glimpses(mosaic: Wall, numbers: [Int]) -> Text {
   claim result.bytes.count_of('"') == 2 * min(numbers.size, 3)
 
-  titles = numbers.first_items(max_glimpses_named)
-    .map(number => { "\"{mosaic.picture(number).design.title}\" (hunt {number})" })
+  titles = numbers.first_items(max_glimpses_named).map(number => {
+    "{quoted(mosaic.picture(number).design.title)} (hunt {number})"
+  })
+
+  prove every title in titles { title.bytes.count_of('"') == 2 }
+  proof quotes_add_up(titles)
   "You glimpse {titles.join(", ")}, meant to be seen from elsewhere.\n"
 }
 
@@ -88,7 +95,7 @@ pub fn caption(number: Int, design: Design, is_known: Bool) -> Text {
   claim result.bytes.count_of('"') == 2
 
   place = if is_known { design.vantage.describe() } else { "hidden" }
-  "{number}. \"{design.title}\" by {design.artist}: {place}"
+  "{number}. {quoted(design.title)} by {design.artist}: {place}"
 }
 
 // The caption of a picture that you haven't found says nothing about where or when to look.
@@ -143,7 +150,7 @@ table warmth(paces: Int) -> Str {
 pub fn clue(picture: Picture, sight: View) -> Text {
   claim result.bytes.count_of('"') == 2
 
-  "Hunting \"{picture.design.title}\": {warmth(sight.eye.paces_to(picture.design.vantage.spot))}. "
+  "Hunting {quoted(picture.design.title)}: {warmth(sight.eye.paces_to(picture.design.vantage.spot))}. "
     + "{sight.most_lit(picture.tiles)} of its {picture.tiles.size} tiles glint.\n"
 }
 
@@ -177,4 +184,14 @@ spec fn Finds.due_sighting(
 
 spec fn Finds.due_at(self, number: Int, mosaic: Wall, sight: View, name: Name) -> Sighting? {
   @due_sighting(number, try mosaic.pictures.row(number), sight, name)
+}
+
+proof fn quotes_add_up(titles: [Text]) {
+  require every title in titles { title.bytes.count_of('"') == 2 }
+  claim titles.join(", ").bytes.count_of('"') == 2 * titles.size
+
+  if titles.size > 1 {
+    quotes_add_up(titles[1..])
+    quotes_add_up(titles[..titles.size - 1])
+  }
 }
