@@ -250,6 +250,26 @@ test "help and quit don't use an address's share of names, and work when it's sp
   })
 }
 
+// Starts the server with this many names in the book, counting the founder's.
+fn with_names(count: Int, scenario: fn()) {
+  with_saved_wall(saved => {
+    for number in 2..=count { add_guest(edit saved, "old-{number}") }
+  }, scenario)
+}
+
+test "the 100,000th name is signed, and the next is told that the book is full" {
+  set_time_limit(120s)
+  with_names(99_999, () => {
+    pass = enter("last")
+    knock("late")
+    expect send_last("late", "late") == "The guest book is full.\n"
+
+    for connection in ["last again", "namesake"] { knock(connection) }
+    expect send("last again", pass).starts_with("Welcome back, last.\n")
+    expect send("namesake", "last") == name_is_taken
+  })
+}
+
 // Hangs single dots on a new connection until the quota stops it, and returns how many were hung.
 fn use_up_quota(pass: Str) -> Int {
   _ = send("artist", pass)
