@@ -24,6 +24,11 @@ pub fn GuestBook.sign(edit self, name: Name, key: Str) -> Bool {
   // Asking for help or leaving never signs a name. An older wall may have these two already.
   proved require name != "help" and name != "quit"
 
+  // A free name is signed just when the book has fewer than 100,000, and nothing else is added.
+  spec is_signed = not (old self).has(name) and old @guests.size() < 100_000
+  claim @has(name) == (is_signed or (old self).has(name))
+  claim @guests.size() == old @guests.size() + Int(is_signed)
+
   if @has(name) { return false }
   @guests.insert(name, Guest { key_hash: sha256.sha256(key) })
   true

@@ -270,6 +270,37 @@ test "the 100,000th name is signed, and the next is told that the book is full" 
   })
 }
 
+// Each of these would otherwise get a reply that suggests trying later.
+type Hindrance = spent_quota | full_disk | failing_disk | many_tries
+
+test "a full book never tells a newcomer anything else, whatever else is in their way" {
+  set_time_limit(120s)
+  hindrance = each(Hindrance.all)
+  with_names(if hindrance is :spent_quota { 99_500 } else { 100_000 }, () => {
+    match hindrance {
+      :spent_quota => for number in 0..500 { expect can_sign("guest-{number}") }
+      :full_disk => set_disk_fault(:full)
+      :failing_disk => set_disk_fault(:error)
+      :many_tries => for number in 0..500 { _ = send_last("try {number}", "late") }
+    }
+
+    knock("late")
+    expect send_last("late", "late") == "The guest book is full.\n"
+  })
+}
+
+test "when three ask for the last place at once, two are told that the book is full" {
+  set_time_limit(120s)
+  with_names(99_999, () => {
+    names = ["ann", "bo", "cy"]
+    for name in names { knock(name) }
+    set_disk_fault(:slow(1s))  // So all three ask before the first is saved.
+    replies = tasks.map(names, name => send(name, name))
+    expect replies.count(reply => reply.starts_with("Welcome, ")) == 1
+    expect replies.count(reply => reply == "The guest book is full.\n") == 2
+  })
+}
+
 // Hangs single dots on a new connection until the quota stops it, and returns how many were hung.
 fn use_up_quota(pass: Str) -> Int {
   _ = send("artist", pass)
