@@ -53,5 +53,9 @@ None.
   minutes ends a connection. A mistyped command doesn't. Any input ends a `watch` or a `wait`.
 - When the server is busy, addresses take turns, and one address's connections wait for each other.
 - The hall admits four connections for each MB of the server's memory, and tells the rest it's full.
-- The hall holds 1,000 pictures and 100,000 names, and each name may find every picture. An address
-  may sign 500 names a day. Its quota of pictures refills through the day, and a restart resets both.
+- The hall holds 1,000 pictures and 100,000 names, counting the founder's, and each name may find
+  every picture.
+- Once the book is full, a new name is told so and turned away, even if its address has spent its
+  share or the disk is failing. "Just now" is only for a name that couldn't be saved.
+- An address may sign 500 names a day. Its quota of pictures refills through the day, and a restart
+  resets both.

@@ -34,6 +34,7 @@ Each character of the wall is 18 tiles, so many pictures can pass through it. A 
 ## What's proved
 **The door**
 - The names `help` and `quit` are never signed. What the door replies to them, and that they cost none of an address's names, are only tested.
+- The guest book takes a free name just when it has fewer than 100,000. Saving the name, and telling a newcomer that the book is full, are only tested.
 
 **Glints**
 - A look marks a cell just when one of its tiles reflects a flame to within 5 degrees of your eye, by the law of reflection. The attendant's mark comes first, then yours, then another visitor's. Which visitors' candles count, and reading the clock, are only tested.
@@ -75,7 +76,7 @@ No change is saved that turns a claimed tile, gives up or lights a reserved blan
 - The optics agree with a separate model in meters and degrees.
 - Confirmed pictures and finds survive crashes, power failures and a bad disk. Names survive a power failure. A name, a picture or a find that can't be saved isn't confirmed.
 - The running server sends a visitor the same bytes for two hiding places, in one script of commands. Other users of the machine can't read the saved wall.
-- The edges of a clue's bands, of both quotas as they refill, and of the limits on a line's length and on idle time. The limit of 100,000 names isn't tested.
+- The edges of a clue's bands, of both quotas as they refill, and of the limits on a line's length and on idle time.
 - Races between players, names and keys, placing, a preview's marks, the map and the commands.
 - The built server with over a million finds. Each million takes about 25 MB of memory.
 - The built server with 1,000 pictures and 200 visitors. A look then takes 5 to 20 ms, depending on the machine, so some 50 to 200 visitors can `watch` at once before the frames come late.

@@ -15,6 +15,7 @@ const greeting = """
   """
 
 const name_rule = "A name is 1 to 16 of a-z, 0-9, - and _."
+const book_is_full = "The guest book is full."
 
 // Returns none if the player left, or was turned away.
 pub fn admit(edit connection: listener.Connection) -> Name? {
@@ -46,12 +47,14 @@ pub fn admit(edit connection: listener.Connection) -> Name? {
 fn sign(edit connection: listener.Connection, name: Name) -> Name? {
   proved require name != "help" and name != "quit"
 
+  // This comes first, since it's for good, and the other refusals suggest trying later.
+  if database.state().guest_book.is_full() { return turn_away(edit connection, book_is_full) }
   if not rate.spend(new_names, "{connection.source()}", 1) {
     return turn_away(edit connection, "Your address has signed too many names today.")
   }
 
   key = guests.new_key()
-  is_new = database.change(
+  signing = database.change(
     rules.no_caller(),
     (state, _) => state.guest_book.sign(name, key),
   ) catch e {
@@ -59,12 +62,14 @@ fn sign(edit connection: listener.Connection, name: Name) -> Name? {
     return turn_away(edit connection, "The guest book can't be signed just now.")
   }
 
-  if not is_new {
-    return turn_away(edit connection, "Someone has just taken that name.")
+  match signing {
+    :taken => turn_away(edit connection, "Someone has just taken that name.")
+    :full => turn_away(edit connection, book_is_full)
+    :signed => {
+      connection.send("Welcome, {name}. To come back another day, type: {name} {key}\n")
+      name
+    }
   }
-
-  connection.send("Welcome, {name}. To come back another day, type: {name} {key}\n")
-  name
 }
 
 fn turn_away(edit connection: listener.Connection, reason: Str) -> Name? {

@@ -19,8 +19,15 @@ pub fn GuestBook.new() -> GuestBook { GuestBook {} }
 
 pub fn GuestBook.has(self, name: Name) -> Bool { @guests.has(name) }
 
-// Returns false if the name is taken.
-pub fn GuestBook.sign(edit self, name: Name, key: Str) -> Bool {
+pub fn GuestBook.is_full(self) -> Bool {
+  claim result == (@guests.size() >= 100_000)
+
+  @guests.size() >= max_guests
+}
+
+pub type Signing = signed | taken | full
+
+pub fn GuestBook.sign(edit self, name: Name, key: Str) -> Signing {
   // Asking for help or leaving never signs a name. An older wall may have these two already.
   proved require name != "help" and name != "quit"
 
@@ -28,10 +35,12 @@ pub fn GuestBook.sign(edit self, name: Name, key: Str) -> Bool {
   spec is_signed = not (old self).has(name) and old @guests.size() < 100_000
   claim @has(name) == (is_signed or (old self).has(name))
   claim @guests.size() == old @guests.size() + Int(is_signed)
+  claim (result is :signed) == is_signed and (result is :taken) == (old self).has(name)
 
-  if @has(name) { return false }
+  if @has(name) { return :taken }
+  if @is_full() { return :full }
   @guests.insert(name, Guest { key_hash: sha256.sha256(key) })
-  true
+  :signed
 }
 
 pub fn GuestBook.admits(self, name: Name, key: Str) -> Bool {

@@ -279,8 +279,8 @@ test "a full book never tells a newcomer anything else, whatever else is in thei
   with_names(if hindrance is :spent_quota { 99_500 } else { 100_000 }, () => {
     match hindrance {
       :spent_quota => for number in 0..500 { expect can_sign("guest-{number}") }
-      :full_disk => set_disk_fault(:full)
-      :failing_disk => set_disk_fault(:error)
+      :full_disk => set_disk_fault(:full, optional: true)
+      :failing_disk => set_disk_fault(:error, optional: true)
       :many_tries => for number in 0..500 { _ = send_last("try {number}", "late") }
     }
 
