@@ -78,6 +78,7 @@ No change is saved that turns a claimed tile, gives up or lights a reserved blan
 - The running server sends a visitor the same bytes for two hiding places, in one script of commands. Other users of the machine can't read the saved wall.
 - The edges of a clue's bands, of both quotas as they refill, and of the limits on a line's length and on idle time.
 - Races between players, names and keys, placing, a preview's marks, the map and the commands.
+- The built server with 100,000 names, in slow/full_book.py, which is run by hand.
 - The built server with over a million finds. Each million takes about 25 MB of memory.
 - The built server with 1,000 pictures and 200 visitors. A look then takes 5 to 20 ms, depending on the machine, so some 50 to 200 visitors can `watch` at once before the frames come late.
 - Clients that never read their replies don't use up the server's memory.

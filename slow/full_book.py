@@ -1,0 +1,47 @@
+#!/usr/bin/env python3
+"""The built server signs 100,000 names, counting the founder's, and no more after a restart.
+
+It takes about a minute, so the gate leaves it out. Run it in an empty folder, with the built
+program in PROGRAM and a free port in PORT.
+"""
+import sys
+from concurrent.futures import ThreadPoolExecutor
+from pathlib import Path
+
+sys.path.append(str(Path(__file__).parent.parent / "test"))
+from hall import Player, start_server
+
+FULL = "The guest book is full.\n"
+
+
+def all_replies(lines, address="127.0.0.1"):
+    """Everything that's sent after the greeting, until the server hangs up."""
+    player = Player(None, address)
+    player.send(lines)
+    with player.socket, player.socket.makefile() as replies:
+        return replies.read()
+
+
+def sign_share(batch):
+    """Tries an address's 500 names, and returns how many were signed."""
+    signed = 0
+    for number in range(500):
+        reply = all_replies(f"guest-{batch}-{number}\nquit", f"127.0.1.{batch + 1}")
+        assert reply.startswith("Welcome, ") or reply == FULL, reply
+        signed += reply != FULL
+    return signed
+
+
+server = start_server()
+try:
+    name_and_key = Player("first").name_and_key()
+    with ThreadPoolExecutor(20) as pool:
+        assert sum(pool.map(sign_share, range(200))) == 99_998
+
+    server.kill()
+    server.wait()
+    server = start_server()
+    assert all_replies("late") == FULL
+    assert "Welcome back, first." in Player(name_and_key).welcome
+finally:
+    server.kill()
