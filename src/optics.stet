@@ -34,6 +34,9 @@ pub type Slope = Int where -5_000 <= it <= 5_000
 pub data Tilt { right: Slope, up: Slope }
 const out = 1_000
 
+// How a free tile lies.
+pub const flat: Tilt = Tilt { right: 0, up: 0 }
+
 // Where a viewer stands, and where a candle burns.
 pub data Sight { eye: Spot, flame: Spot }
 
@@ -162,7 +165,7 @@ pub spec fn reflects(cell: Int, slot: Int, tilt: Tilt, sight: Sight) -> Bool {
 // A look skips the unclaimed tiles, which lie flat. That loses no glint: every tile is above the
 // flames, so a flat one throws their light more than 5 degrees upward, and every eye is below it.
 pub proof fn flat_tile_is_dark(cell: Cell, slot: Slot, sight: Sight) {
-  claim not reflects(cell, slot, Tilt { right: 0, up: 0 }, sight)
+  claim not reflects(cell, slot, flat, sight)
 
   flame = toward(cell, slot, sight.flame, 120)
   eye = toward(cell, slot, sight.eye, 160)

@@ -1,9 +1,10 @@
 // The tiles in one cell of the wall. Only this module can tilt one.
 import server/store
-import ./optics { Cell, Sight, Slot, Tile, Tilt }
+import ./optics { Cell, Sight, Slot, Tile, Tilt, flat }
 
 pub type Patch {
-  // Tiles are claimed in the order of their slots. The rest lie flat, and throw all light upward.
+  // By slot, as far as the last that was ever claimed. A tile that's past the end, or has been
+  // freed, lies flat and throws all light upward.
   pub readonly tilts: List<Tilt> = [],
   // The sights of the pictures that have a blank here.
   pub readonly blanks: List<Sight> = [],
@@ -14,8 +15,18 @@ pub Patch is Equal
 
 pub fn Patch.new() -> Patch { Patch {} }
 
+pub fn Patch.tilt(self, slot: Int) -> Tilt { @tilts.get(slot) else flat }
+
+// Returns none if every tile is claimed.
+fn Patch.first_free(self) -> Slot? {
+  claim never panics
+  claim every slot: Slot { (result == some(slot)) == @is_first_free(slot) }
+
+  Slot.of(@tilts.find(flat) else @tilts.size)
+}
+
 // How a patch can give a picture a dot.
-pub type Offer = share(Slot) | turn(Tilt)
+pub type Offer = share(Slot) | turn(Slot, Tilt)
 
 // A tile that's aimed a little off still glints, and may then miss someone else's blank.
 const nudges: List<(i8, i8)> = [
@@ -30,6 +41,12 @@ const nudges: List<(i8, i8)> = [
   (-25, -25),
 ]
 
+pub spec fn Patch.is_first_free(self, slot: Slot) -> Bool {
+  slot <= @tilts.size
+    and @tilt(slot) == flat
+    and every earlier in 0..slot { @tilts[earlier] != flat }
+}
+
 pub spec fn Patch.glints_at(self, cell: Cell, slot: Int, sight: Sight) -> Bool {
   0 <= slot < @tilts.size and optics.reflects(cell, slot, @tilts[slot], sight)
 }
@@ -38,26 +55,21 @@ pub spec fn Patch.shines(self, cell: Cell, sight: Sight) -> Bool {
   any slot in 0..@tilts.size { @glints_at(cell, slot, sight) }
 }
 
-// Whether a dot has to be accepted here: a tile glints already, or the next free one can be aimed
+// Whether a dot has to be accepted here: a tile glints already, or the first free one can be aimed
 // straight without lighting a blank. A nudge may find room in other cases too.
 pub spec fn Patch.has_room(self, cell: Cell, sight: Sight) -> Bool {
-  @shines(cell, sight)
-    or (@tilts.size < 18 and every blank in @blanks {
-      not optics.reflects(
-        cell,
-        @tilts.size,
-        optics.aim(Tile { cell, slot: @tilts.size }, sight),
-        blank,
-      )
-    })
+  @shines(cell, sight) or any slot: Slot {
+    @is_first_free(slot) and every blank in @blanks {
+      not optics.reflects(cell, slot, optics.aim(Tile { cell, slot }, sight), blank)
+    }
+  }
 }
 
 // Whether the pictures that were in `was` are unharmed: their tiles haven't turned, their dots
 // still glint, and their blanks are still known and look as they did.
 pub spec fn Patch.respects(self, was: Patch, cell: Cell) -> Bool {
   opaque
-  was.tilts.size <= @tilts.size
-    and (every slot in 0..was.tilts.size { @tilts[slot] == was.tilts[slot] })
+  (every slot: Slot { was.tilt(slot) == flat or @tilt(slot) == was.tilt(slot) })
     and (every sight: Sight {
       if was.shines(cell, sight) { @shines(cell, sight) }
     })
@@ -66,12 +78,13 @@ pub spec fn Patch.respects(self, was: Patch, cell: Cell) -> Bool {
     }
 }
 
-// Whether this is `was` with a dot added, at the cost of one tile if none glinted, or else of none.
+// Whether this is `was` with a dot added, at the cost of its first free tile if none glinted, or
+// else of none.
 pub spec fn Patch.gained_dot(self, was: Patch, cell: Cell, sight: Sight) -> Bool {
   opaque
-  @shines(cell, sight)
-    and @blanks == was.blanks
-    and @tilts.size == was.tilts.size + if was.shines(cell, sight) { 0 } else { 1 }
+  @shines(cell, sight) and @blanks == was.blanks and every slot: Slot {
+    (@tilt(slot) != was.tilt(slot)) == (was.is_first_free(slot) and not was.shines(cell, sight))
+  }
 }
 
 // Whether this is `was` with one blank reserved, and with just the same tiles.
@@ -103,21 +116,21 @@ pub fn Patch.offer(self, cell: Cell, sight: Sight) -> Offer? {
   claim if @has_room(cell, sight) { result is not none }
   claim (result is some(:share(_))) == @shines(cell, sight)
   claim if result is some(:share(slot)) { @glints_at(cell, slot, sight) }
-  claim if result is some(:turn(tilt)) {
-    @tilts.size < optics.tiles_per_cell
-      and optics.reflects(cell, @tilts.size, tilt, sight)
-      and every blank in @blanks { not optics.reflects(cell, @tilts.size, tilt, blank) }
+  claim if result is some(:turn(slot, tilt)) {
+    @is_first_free(slot)
+      and optics.reflects(cell, slot, tilt, sight)
+      and every blank in @blanks { not optics.reflects(cell, slot, tilt, blank) }
   }
 
   if @glinting_slots(cell, sight).first() is some(slot) { return :share(slot) }
 
-  tile = Tile { cell, slot: try Slot.of(@tilts.size) }
+  tile = Tile { cell, slot: try @first_free() }
   best = optics.aim(tile, sight)
   for (right, up) in nudges {
     tilt = Tilt { right: best.right + right, up: best.up + up }
     if optics.glints(tile, tilt, sight)
         and @blanks.all(blank => not optics.glints(tile, tilt, blank)) {
-      return :turn(tilt)
+      return :turn(tile.slot, tilt)
     }
   }
 
@@ -140,9 +153,9 @@ pub fn Patch.add_dot(edit self, cell: Cell, sight: Sight) -> Slot? {
 
   match try @offer(cell, sight) {
     :share(slot) => slot
-    :turn(tilt) => {
-      @tilts.push(tilt)
-      @tilts.size - 1
+    :turn(slot, tilt) => {
+      if slot < @tilts.size { @tilts[slot] = tilt } else { @tilts.push(tilt) }
+      slot
     }
   }
 }
@@ -152,4 +165,22 @@ pub fn Patch.add_blank(edit self, sight: Sight) {
   claim every cell: Cell { @respects(old self, cell) }
 
   if not @blanks.has(sight) { @blanks.push(sight) }
+}
+
+pub fn Patch.free_tile(edit self, slot: Slot) {
+  claim @blanks == old @blanks
+  claim every each: Slot {
+    @tilt(each) == if each == slot { flat } else { (old self).tilt(each) }
+  }
+
+  if slot < @tilts.size { @tilts[slot] = flat }
+}
+
+pub fn Patch.release_blank(edit self, sight: Sight) {
+  claim @tilts == old @tilts
+  claim every each: Sight {
+    @blanks.has(each) == (each != sight and (old @blanks).has(each))
+  }
+
+  @blanks.retain(blank => blank != sight)
 }

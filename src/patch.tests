@@ -45,3 +45,20 @@ test "a dot is aimed off to miss a blank, and refused if it can't be" {
   expect patch.add_dot(middle, nearby) == 0
   expect patch.glinting_slots(middle, sight("M7", "M7")).is_empty()
 }
+
+test "a freed tile is dark, and a fresh dot takes the first that's free" {
+  var patch = Patch()
+  sights = ["A1", "G1", "M1", "S1", "Y1", "M13"].map(at => sight(at, at))
+  for slot in 0..3 { expect patch.add_dot(middle, sights[slot]) == slot }
+  for slot in [2, 0] { patch.free_tile(slot) }
+  expect sights[..3].map(each => patch.glinting_slots(middle, each).size) == [0, 1, 0]
+  expect sights[3..].map(each => patch.add_dot(middle, each) else -1) == [0, 2, 3]
+}
+
+test "a released blank can take a dot, and the cell's other blanks can't" {
+  var patch = Patch()
+  (released, kept) = (sight("M7", "M7"), sight("A1", "A1"))
+  for blank in [released, kept] { patch.add_blank(blank) }
+  patch.release_blank(released)
+  expect patch.add_dot(middle, kept) is none and patch.add_dot(middle, released) == 0
+}

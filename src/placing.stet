@@ -38,7 +38,7 @@ fn outcome_of(tiles: Patch, cell: Cell, sight: Sight) -> Outcome {
   claim (result is :shared) == tiles.shines(cell, sight)
 
   match tiles.offer(cell, sight) {
-    some(:turn(_)) => :fresh
+    some(:turn(_, _)) => :fresh
     some(:share(_)) => :shared
     none => :lacking
   }
