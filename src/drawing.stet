@@ -48,6 +48,17 @@ pub fn Frame.cell(self, at: Int) -> Cell {
   (@top + at / @drawing.width) * optics.columns + @left + at % @drawing.width
 }
 
+pub fn Frame.blank_cells(self) -> List<Cell> {
+  claim every cell: Cell { result.has(cell) == @has_blank(cell) }
+
+  var cells = List<Cell>()
+  for at, is_dot in @drawing.ink {
+    if not is_dot { cells.push(@cell(at)) }
+  }
+
+  cells
+}
+
 // Which of the drawing's marks falls on a cell, or -1 if the cell is outside the frame.
 pub spec fn Frame.place_of(self, cell: Cell) -> Int {
   opaque

@@ -1,7 +1,10 @@
 // Helpers for the tests of several modules.
 import ./drawing
 import ./hall { Second, Spot }
-import ./wall { Design, Vantage }
+import ./wall { Design, Remover, Vantage }
+
+// The artist of every sample.
+pub const ann: Remover = Remover { name: "ann", keeper: none }
 
 pub fn spot(name: Str) -> Spot { hall.parse_spot(name) else panic("no such spot") }
 

@@ -85,7 +85,7 @@ fn hang(take mosaic: Wall, artist: Name, work: Sketch, placement: Placement) -> 
   :replied(reply)
 }
 
-// So does the reply to a hang, whether or not it's a refusal.
+// So does the reply to a hang, whether or not it's a refusal, apart from the next number.
 pub proof fn hang_keeps_secrets(
   one: Wall,
   other: Wall,
@@ -94,7 +94,7 @@ pub proof fn hang_keeps_secrets(
   placement: Placement,
 ) {
   require placing.offers_agree(one, placement.vantage.sight(), other, placement.vantage.sight())
-  require one.pictures.size() == other.pictures.size()
+  require one.pictures.size() == other.pictures.size(), one.taken_down == other.taken_down
   claim if hang(one, artist, work, placement) returns reply
       and hang(other, artist, work, placement) returns other_reply {
     reply == other_reply

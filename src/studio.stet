@@ -94,7 +94,7 @@ pub fn hang_on(edit mosaic: Wall, artist: Name, work: Sketch, placement: Placeme
 
   // What's hung is what the artist asked for, and at their corner if they gave one.
   claim if succeeds {
-    mosaic.pictures.row(old mosaic.pictures.size() + 1) is some(picture)
+    mosaic.pictures.row((old mosaic).last_number() + 1) is some(picture)
       and mosaic.holds(picture)
       and picture.design.title == work.title
       and picture.design.artist == artist
@@ -111,7 +111,7 @@ pub fn hang_on(edit mosaic: Wall, artist: Name, work: Sketch, placement: Placeme
         == (old mosaic.pictures.size() < 1_000
           and (old mosaic).has_offers(proposed.frame, placement.vantage.sight()))
       and if succeeds {
-        mosaic.pictures.row(old mosaic.pictures.size() + 1)?.design.frame == some(proposed.frame)
+        mosaic.pictures.row((old mosaic).last_number() + 1)?.design.frame == some(proposed.frame)
       }
   }
 

@@ -1,9 +1,11 @@
-// The mosaic, and the pictures that are hidden in it. Only `Wall.hang` changes it.
+// The mosaic, and the pictures that are hidden in it. Only `hang` and `take_down` change it.
+part taking_down
+
 import server/store
 import ./drawing { Frame }
 import ./guests { Name }
 import ./hall { Second, Spot }
-import ./optics { Cell, Sight, Tile }
+import ./optics { Cell, Sight, Tile, Tilt, flat }
 import ./patch { Patch }
 
 // A picture that shares all of its tiles takes no room on the wall, so they need a limit too.
@@ -23,7 +25,8 @@ pub data Picture { design: Design, tiles: List<Tile> }
 
 pub type Wall {
   pub readonly patches: store.Table<Int, Patch> = store.Table(),
-  pub readonly pictures: store.Table<Int, Picture> = store.Table(),  // Numbered from 1.
+  pub readonly pictures: store.Table<Int, Picture> = store.Table(),  // Those that are up.
+  pub readonly taken_down: Size = 0,
 }
 
 pub Wall is store.Tables
@@ -33,15 +36,19 @@ pub fn Wall.new() -> Wall { Wall {} }
 pub fn Wall.patch(self, cell: Cell) -> Patch { @patches.get(cell) else Patch() }
 
 pub fn Wall.picture(self, number: Int) -> Picture {
-  @pictures.get(number) else panic("a picture is never taken down")
+  @pictures.get(number) else panic("the caller has seen that it's up")
 }
 
+// Of the pictures that are up, from the oldest.
 pub fn Wall.numbers(self) -> List<Int> {
-  claim result == range_list(1, @pictures.size() + 1)
-  claim every number: Int { result.has(number) == (1 <= number <= @pictures.size()) }
+  claim every at in 1..result.size { result[at - 1] < result[at] }
+  claim every number: Int { result.has(number) == (@pictures.row(number) is not none) }
 
-  List.filled_by(@pictures.size(), index => index + 1)
+  @pictures.keys_in(:all)
 }
+
+// Pictures are numbered from 1, and each that was ever hung is either up or has been taken down.
+pub fn Wall.last_number(self) -> Int { @pictures.size() + @taken_down }
 
 pub fn Wall.is_full(self) -> Bool { @pictures.size() >= max_pictures }
 
@@ -76,15 +83,18 @@ pub fn Wall.hang(edit self, design: Design) -> Int fails Refusal {
   // The picture is stored under the next number, as it was designed and with its own tiles. No
   // other picture is touched.
   claim if succeeds {
-    result == old @pictures.size() + 1
+    result == (old self).last_number() + 1
+      and result == @last_number()
       and @pictures.differs_only_at(old @pictures, result)
       and @pictures.row(result) is some(picture)
       and picture.design == design
       and @holds(picture)
   }
 
-  // The wall goes on holding every earlier picture too.
+  // The wall goes on holding every earlier picture too, and has nothing that no picture needs.
+  claim @taken_down == old @taken_down
   claim if (old self).is_sound() { @is_sound() }
+  claim if (old self).is_tidy() { @is_tidy() }
 
   // Each dot takes one tile at most, a blank takes none, and nothing changes outside the frame.
   claim if succeeds {
@@ -106,7 +116,7 @@ pub fn Wall.hang(edit self, design: Design) -> Int fails Refusal {
   sight = design.vantage.sight()
   if not @has_tiles_for(design.frame, sight) { fail Refusal.too_few_tiles }
   tiles = @set_tiles(design.frame, sight)
-  number = @pictures.size() + 1
+  number = @last_number() + 1
   @pictures.insert(number, Picture { design, tiles })
   number
 }
@@ -126,6 +136,7 @@ fn Wall.set_tiles(edit self, frame: Frame, sight: Sight) -> List<Tile> {
   proved require @has_offers(frame, sight)
   claim every at in 0..frame.drawing.ink.size { @shows(frame, at, sight) }
   claim @respects(old self) and identical(@pictures, old @pictures)
+  claim @taken_down == old @taken_down
   claim every cell: Cell {
     is_marked(@patch(cell), (old self).patch(cell), cell, frame, sight)
   }
@@ -135,6 +146,7 @@ fn Wall.set_tiles(edit self, frame: Frame, sight: Sight) -> List<Tile> {
   }
 
   claim every tile in result { @patch(tile.cell).glints_at(tile.cell, tile.slot, sight) }
+  claim every tile: Tile { @tilt(tile) == (old self).tilt(tile) or result.has(tile) }
 
   var tiles = List<Tile>()
   for at, is_dot in frame.drawing.ink {
@@ -231,10 +243,9 @@ pub spec fn Wall.holds(self, picture: Picture) -> Bool {
     }
 }
 
-// Whether the pictures are numbered from 1 with no gaps, and the wall holds every one.
+// Whether the wall holds every picture that's up, and each has a number that's been given out.
 pub spec fn Wall.is_sound(self) -> Bool {
   every number: Int {
-    (@pictures.row(number) is not none) == (1 <= number <= @pictures.size())
-      and if @pictures.row(number) is some(picture) { @holds(picture) }
+    if @pictures.row(number) is some(picture) { 1 <= number <= @last_number() and @holds(picture) }
   }
 }
