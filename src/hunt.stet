@@ -60,20 +60,17 @@ pub fn Finds.sightings(self, mosaic: Wall, sight: View, name: Name) -> Sightings
   claim result.glimpsed
     == mosaic.numbers().filter(number => @due_at(number, mosaic, sight, name) == some(:glimpsed))
   claim every number: Int {
-    result.found.has(number)
-      == (1 <= number <= mosaic.pictures.size()
-        and @due_at(number, mosaic, sight, name) == some(:found))
+    result.found.has(number) == (@due_at(number, mosaic, sight, name) == some(:found))
   }
 
-  numbers = mosaic.numbers()
-  seen = numbers.map(
-    number => mosaic.pictures.read(number, picture => @sighting(number, picture, sight, name))
-  )
-  prove every number in numbers { seen[number - 1] == @due_at(number, mosaic, sight, name) }
-  Sightings {
-    found: numbers.filter(number => seen[number - 1] == some(:found)),
-    glimpsed: numbers.filter(number => seen[number - 1] == some(:glimpsed)),
+  var found = List<Int>(), glimpsed = List<Int>()
+  for number in mosaic.numbers() {
+    seen = mosaic.pictures.read(number, picture => @sighting(number, picture, sight, name))
+    if seen == some(:found) { found.push(number) }
+    if seen == some(:glimpsed) { glimpsed.push(number) }
   }
+
+  Sightings { found, glimpsed }
 }
 
 // A title's own double quotes become single ones, or the rest of it could pass for our words.
@@ -110,7 +107,7 @@ pub fn Finds.list(self, mosaic: Wall, name: Name, first: Int) -> Text {
 }
 
 fn page(numbers: [Int], first: Int) -> List<Int> {
-  numbers.filter(number => first <= number and number - page_size < first)
+  copy numbers.filter(number => first <= number).first_items(page_size)
 }
 
 fn Finds.entries(self, mosaic: Wall, name: Name, numbers: [Int]) -> List<Text?> {
@@ -129,12 +126,15 @@ fn Finds.entry(self, mosaic: Wall, name: Name, number: Int) -> Text? {
 fn Finds.list_page(self, entries: [Text?], numbers: [Int], name: Name, first: Int) -> Text {
   var text = ""
   for entry in entries {
-    text.add(entry else panic("pictures are numbered with no gaps"))
+    text.add(entry else panic("a page has only pictures that are up"))
   }
 
   found = numbers.count(number => @finds.has((number, name)))
   text.add("You have found {found} of {numbers.size}. For clues to one, type: hunt NUMBER\n")
-  if first + page_size <= numbers.size { text.add("For more, type: list {first + page_size}\n") }
+  if numbers.filter(number => first <= number).get(page_size) is some(next) {
+    text.add("For more, type: list {next}\n")
+  }
+
   text
 }
 

@@ -1,6 +1,6 @@
 import ./founders
 import ./hall { Spot }
-import ./samples { design, spot }
+import ./samples { ann, design, spot }
 import ./view { Flame }
 
 fn view_from(mosaic: Wall, eye: Spot, flame: Spot) -> View {
@@ -58,6 +58,16 @@ test "only the first three pictures that are glimpsed are named" {
     .starts_with(`You glimpse "Sample" (hunt 1), "Sample" (hunt 2), "Sample" (hunt 3), meant`)
 }
 
+test "a picture that's down isn't found or glimpsed, though its tiles glint for others" {
+  var mosaic = Wall()
+  for _ in 0..4 { _ = mosaic.hang(design("###", "H7", 10)) }
+  for number in [1, 3] { _ = mosaic.take_down(number, ann) }
+  expect Finds().sightings(mosaic, view_from(mosaic, spot("H7"), spot("M2")), "bo")
+    == Sightings { found: [2, 4] }
+  expect Finds().sightings(mosaic, view_from(mosaic, spot("H9"), spot("M2")), "bo")
+    == Sightings { glimpsed: [2, 4] }
+}
+
 test "the list comes in pages" {
   var mosaic = Wall()
   for _ in 0..21 { _ = mosaic.hang(design("#", "H7", 10)) }
@@ -70,6 +80,21 @@ test "the list comes in pages" {
     `21. "Sample" by ann: H7 at moment 10 (0 finders)`,
     "You have found 0 of 21. For clues to one, type: hunt NUMBER",
   ]
+}
+
+test "a page has the first 20 pictures that are up, and names the next that is" {
+  var mosaic = Wall()
+  for _ in 0..25 { _ = mosaic.hang(design("#", "H7", 10)) }
+  for number in [1, 5, 23, 25] { _ = mosaic.take_down(number, ann) }
+  lines = Finds().list(mosaic, "bo", 1).lines().map(line => "{line}")
+  expect lines[..20].map(line => line.cut('.').0).join(" ")
+    == "2 3 4 6 7 8 9 10 11 12 13 14 15 16 17 18 19 20 21 22"
+  total = "You have found 0 of 21. For clues to one, type: hunt NUMBER"
+  expect lines[20..] == [total, "For more, type: list 24"]
+  expect Finds()
+    .list(mosaic, "bo", 3)
+    .ends_with("24. \"Sample\" by ann: hidden (0 finders)\n{total}\n")
+  expect Finds().list(mosaic, "bo", each(25, Int.max_value())) == "{total}\n"
 }
 
 // The picture is meant for A1, so a walk along the front and down the far side passes every

@@ -20,8 +20,9 @@ pub fn Candle.flame(self, spot: Spot) -> Spot? {
 // `quarry` is the number of the picture that's being hunted.
 pub data Onlooker { name: Name, spot: Spot, candle: Candle, quarry: Int? }
 
-// `found` has the pictures that this look finds, which the caller has yet to save.
-pub data Glance { wall: Text, notes: Text, found: List<Int> }
+// `found` has the pictures that this look finds, which the caller has yet to save. If it says that
+// the quarry is down, the caller has to end the hunt.
+pub data Glance { wall: Text, notes: Text, found: List<Int>, is_quarry_down: Bool }
 
 pub fn Glance.text(self) -> Text { @wall + @notes }
 
@@ -48,6 +49,9 @@ pub fn glance(mosaic: Wall, finds: Finds, you: Onlooker, others: [Spot], second:
       and hunt.paces_between(you.spot, picture.design.vantage.spot) <= 1
   }
 
+  claim result.is_quarry_down
+    == (you.quarry is some(number) and mosaic.pictures.row(number) is none)
+
   burning = flames(you, others, second)
   sight = View(mosaic, you.spot, burning)
   prove every cell: Cell {
@@ -72,12 +76,19 @@ pub fn glance(mosaic: Wall, finds: Finds, you: Onlooker, others: [Spot], second:
   Sightings { found, glimpsed } = finds.sightings(mosaic, sight, you.name)
 
   var notes = whereabouts(you, second)
+  is_quarry_down = you.quarry is some(number) and not mosaic.pictures.has(number)
   if you.quarry is some(number) and not found.has(number) {
-    notes.add(hunt.clue(mosaic.picture(number), sight))
+    notes.add(
+      if is_quarry_down {
+        "Picture {number} has been taken down.\n"
+      } else {
+        hunt.clue(mosaic.picture(number), sight)
+      }
+    )
   }
 
   if not glimpsed.is_empty() { notes.add(hunt.glimpses(mosaic, glimpsed)) }
-  Glance { wall: sight.draw(), notes, found }
+  Glance { wall: sight.draw(), notes, found, is_quarry_down }
 }
 
 pub fn flames(you: Onlooker, others: [Spot], second: Second) -> List<Flame> {

@@ -97,7 +97,8 @@ fn parse_placement(words: [Str]) -> Placement {
 }
 
 fn parse_picture(word: Str) -> Int {
-  parse_number(word, "A picture's number", 1, wall.max_pictures)
+  if word.to_int() is some(number) and number >= 1 { return number }
+  fail Complaint { text: "A picture's number is 1 or more." }
 }
 
 fn parse_second(word: Str) -> Second { parse_number(word, "A moment", 0, hall.circuit_seconds - 1) }
@@ -127,6 +128,12 @@ expect parse("hang a1 59 72 18") is :hang(Placement { corner: some((71, 17)), ..
 expect parse(
   each("hang", "hang a1 60", "hang a1 0 1", "hang a1 0 0 1", "preview a1 0 1 19")
 ) fails Complaint { .. }
+
+expect parse("list 1001") == :list(1_001) and parse("hunt 1001") == :hunt(1_001)
+
+expect parse(
+  "{each("list", "hunt")} {each("0", "-1", "x", "1.5", "9223372036854775808")}"
+) fails Complaint { text: "A picture's number is 1 or more." }
 
 expect parse_title(each("", "\u{1b}[2J", "x".repeat(41))) fails Complaint { .. }
 

@@ -105,7 +105,7 @@ fn Visit.watch(edit self, edit connection: listener.Connection) -> Text {
   for _ in 0..hall.circuit_seconds {
     seen = @glance(clock.second)
     if not seen.found.is_empty() { return seen.text() }
-    if seen.wall != last_shown {
+    if seen.wall != last_shown or seen.is_quarry_down {
       connection.send("{seen.text()}Watching. Press Enter to stop.\n")
     }
 
@@ -135,6 +135,7 @@ fn Visit.glance(edit self, second: Second) -> Glance {
   saved = database.state()
   var seen = looking.glance(saved.wall, saved.finds, onlooker, other_flames, second)
   if not seen.found.is_empty() { seen.notes.add(@record_finds(seen.found)) }
+  if seen.is_quarry_down { @quarry = none }
   seen
 }
 
