@@ -127,7 +127,8 @@ fn Finds.entries(self, mosaic: Wall, name: Name, numbers: [Int]) -> List<Text?> 
   numbers.map(number => @entry(mosaic, name, number))
 }
 
-fn Finds.entry(self, mosaic: Wall, name: Name, number: Int) -> Text? {
+// A picture's line in the list, or none if it isn't up.
+pub fn Finds.entry(self, mosaic: Wall, name: Name, number: Int) -> Text? {
   design = (try mosaic.pictures.get(number)).design
   caption(number, design, @is_known_to(name, number, design))
     + " ({@finds.count_under(number).with_noun("finder", "finders")})\n"

@@ -449,8 +449,8 @@ test "a preview changes nothing, and the command that it offers hangs the drawin
   with_server(() => {
     _ = enter("ann")
     draw("ann", "#.#/.#")
-    expect send("ann", "preview a1 10").ends_with("To hang it for good: hang A1 10 41 6\n> ")
-    expect send("ann", "preview a1 10 1 1").ends_with("To hang it for good: hang A1 10 1 1\n> ")
+    expect send("ann", "preview a1 10").ends_with("To hang it: hang A1 10 41 6\n> ")
+    expect send("ann", "preview a1 10 1 1").ends_with("To hang it: hang A1 10 1 1\n> ")
     expect corner_from("ann", "A1") == "    /    "
     expect send("ann", "hang A1 10 71 1").contains("stick out")
     expect send("ann", "hang A1 10 1 1")
@@ -718,7 +718,7 @@ test "the server sends a visitor the same bytes for two hiding places, until he 
 
 // The column and row that the server picks for a drawing that's to be seen from this spot.
 fn place_picked(name: Str, spot: Str) -> Text {
-  (_, place) = send(name, "preview {spot} 10").cut_text("for good: hang {spot} 10 ")
+  (_, place) = send(name, "preview {spot} 10").cut_text("To hang it: hang {spot} 10 ")
   place else panic("it would be refused")
 }
 
@@ -859,5 +859,209 @@ test "one name in the hall twice at once finds a picture once" {
       () => tasks.map(["ann", "twin"], connection => send(connection, "go F6")),
     )
     expect send("ann", "list").contains("F6 at moment 53 (1 finder)")
+  })
+}
+
+// ## Taking down
+
+const draw_heart = "draw A heart\n.##.##.\n#######\n.#####.\n...#...\nend"
+const no_such_picture = "There's no such picture. Type list.\n> "
+const no_right = "Only its artist or the keeper can take that picture down.\n> "
+const in_hand = "Its drawing is in your hand.\n> "
+
+fn is_down(number: Int, freed: Int, kept: Int) -> Text {
+  "Picture {number} is down. Tiles freed: {freed}. Kept for other pictures: {kept}.\n"
+}
+
+// Ann comes in and hangs the heart, as picture 7. Returns the line that lets her back.
+fn hang_the_heart(place: Str = "H7 10") -> Text {
+  pass = enter("ann")
+  expect send("ann", "{draw_heart}\nhang {place}").contains("Hung as picture 7,")
+  pass
+}
+
+fn hang(name: Str, rows: Str, place: Str) -> Text {
+  draw(name, rows)
+  send(name, "hang {place}")
+}
+
+// The wall's rows as they glint by the attendant's flame alone.
+fn attendant_shows(name: Str, spot: Str, second: Int) -> List<Text> {
+  _ = send(name, "snuff\ngo {spot}")
+  rows = send_and_wait(name, "wait {second}").lines().filter(line => line.starts_with("|"))
+  rows.map(row => row[1..73].replace(".", " ").trim_end().replace(" ", "_"))
+}
+
+test "remove asks first, and then gives the artist the drawing back" {
+  with_server(() => {
+    _ = hang_the_heart()
+    line = `7. "A heart" by ann: H7 at moment 10 (0 finders)`
+    expect send("ann", "remove 7") == "{line}\nTo take it down for good: remove 7 yes\n> "
+    expect send("ann", "list").lines().has(line)
+    expect send("ann", "remove 7 yes") == is_down(7, 17, 0) + in_hand
+    expect send("ann", "remove 7{each("", " yes")}") == no_such_picture
+
+    preview = send("ann", "preview H7 10")
+    expect preview.contains("\n17 fresh") and preview.ends_with("\nTo hang it: hang H7 10 38 5\n> ")
+    expect send("ann", "hang H7 10").contains("Hung as picture 8,")
+    expect send("ann", "list 7").starts_with(`8. "A heart" by ann: H7 at moment 10`)
+
+    help = send("ann", "help")
+    expect help.contains("\nremove NUMBER") and not help.contains("for good")
+  })
+}
+
+test "a shared tile stays until its last picture is down, and a drawing in hand is kept" {
+  with_server(() => {
+    _ = hang_the_heart("H7 10 1 1")
+    _ = enter("bo")
+    reply = hang("bo", "#########", "H7 10 1 2")
+    expect reply.contains("2 fresh (#), 7 shared (=)") and reply.contains("Hung as picture 8,")
+    expect send("ann", "remove 7 yes") == is_down(7, 10, 7) + in_hand
+    expect attendant_shows("ann", "H7", 10)[..4].join("/") == "/#########//"
+    expect send("ann", "list 8").starts_with(`8. "Work of bo" by bo: H7 at moment 10 (1 finder)`)
+
+    draw("bo", "#.#")
+    expect send("bo", "remove 8 yes") == is_down(8, 9, 0) + "> "
+    expect send("bo", "preview H7 10 1 1").starts_with("#.#\n2 fresh")
+  })
+}
+
+test "a shared blank stays reserved until its last picture is down" {
+  with_server(() => {
+    for name in ["ann", "bo", "cy"] { _ = enter(name) }
+    for name in ["ann", "bo"] { expect hang(name, "#.#", "H7 10 1 1").contains("Hung") }
+    draw("cy", "#")
+    expect send("cy", "preview H7 10 2 1").starts_with("X\n")
+    expect send("ann", "remove 7 yes") == is_down(7, 0, 2) + in_hand
+    expect send("cy", "preview H7 10 2 1").starts_with("X\n")
+    expect send("bo", "remove 8 yes") == is_down(8, 2, 0) + in_hand
+    expect send("cy", "preview H7 10 2 1").starts_with("#\n")
+  })
+}
+
+fn restart(options: [Str]) {
+  start((["--listen", "127.0.0.1:8090"][..] + options).map(word => "{word}"))
+}
+
+test "a full cell takes another dot once one of its tiles is freed" {
+  with_server(() => {
+    restart([])
+    _ = enter("ann")
+    tens = [0, 10, 20, 30, 40, 50]
+    var vantages = ["A1", "C1"].flat_map(spot => tens.map(second => (spot, second)))
+    vantages.extend([("E1", 0), ("E1", 20), ("E1", 30), ("E1", 50), ("F1", 40), ("G1", 0)])
+    for at, (spot, second) in vantages {
+      reply = hang("ann", "#", "{spot} {second} 1 1")
+      expect reply.contains("1 fresh") and reply.contains("Hung as picture {7 + at},")
+    }
+
+    expect hang("ann", "#", "Y13 0 1 1").contains("Refused: too few tiles.")
+    expect send("ann", "remove 9 yes") == is_down(9, 1, 0) + "> "
+    reply = send("ann", "hang Y13 0 1 1")
+    expect reply.contains("1 fresh") and reply.contains("Hung as picture 25,")
+
+    vantages[2] = ("Y13", 0)
+    for (spot, second) in vantages {
+      expect attendant_shows("ann", spot, second)[0].starts_with("#")
+    }
+  })
+}
+
+test "nobody takes down another's picture, or one that isn't up" {
+  with_server(() => {
+    _ = hang_the_heart()
+    _ = enter("bo")
+    before = stored_rows()
+    for ending in ["", " yes"] {
+      expect send("bo", "remove 7{ending}") == no_right
+        and send("ann", "remove 2{ending}") == no_right
+      expect send("bo", "remove 8{ending}") == no_such_picture
+      expect send("ann", "remove 0{ending}") == "A picture's number is 1 or more.\n> "
+    }
+
+    expect stored_rows() == before
+  })
+}
+
+fn hang_993_dots(edit saved: State) {
+  for _ in 0..993 {
+    _ = saved.wall.hang(design("#", "H7", 10, left: 0, top: 0)) catch e { panic("{e}") }
+  }
+}
+
+// The numbers that begin a page's lines.
+fn numbers_in(page: Str) -> List<Int> { page.lines().filter_map(line => line.cut('.').0.to_int()) }
+
+test "numbers go past 1,000, and the limit counts only the pictures that are up" {
+  with_saved_wall(hang_993_dots, () => {
+    _ = enter("ann")
+    expect hang("ann", "#", "H7 10 1 1").contains("Hung as picture 1000,")
+    expect hang("ann", "#", "H7 10 1 1").contains("Refused: the wall holds 1000 pictures")
+    expect send("ann", "remove 7 yes") == is_down(7, 0, 1) + "> "
+    expect send("ann", "hang H7 10 1 1").contains("Hung as picture 1001,")
+    expect send("ann", "hunt 1001").contains(`Hunting "Work of ann": cool.`)
+
+    first = send("ann", "list")
+    expect numbers_in(first) == List.filled_by(21, at => at + 1).filter(number => number != 7)
+    expect first.ends_with(
+      " of 1000. For clues to one, type: hunt NUMBER\nFor more, type: list 22\n> "
+    )
+    last = send("ann", "list 982")
+    expect numbers_in(last) == List.filled_by(20, at => at + 982) and not last.contains("For more")
+    expect send("ann", "remove 1001 yes") == is_down(1_001, 0, 1) + in_hand
+  })
+}
+
+test "a removal that can't be saved says so, and leaves the picture up and the hand empty" {
+  with_server(() => {
+    _ = hang_the_heart()
+    set_disk_fault(:full)
+    expect send("ann", "remove 7 yes")
+      == "The removal couldn't be saved, and the wall is untouched. Try again later.\n> "
+    expect send("ann", "list").contains("A heart")
+    expect send("ann", "preview H7 10").starts_with("You have no drawing.")
+    set_disk_fault(:ok)
+    expect send("ann", "remove 7 yes") == is_down(7, 17, 0) + in_hand
+  })
+}
+
+test "whatever fails, a picture is up or down whole, and one that was said to be down stays so" {
+  with_server(() => {
+    pass = enter("ann")
+    _ = hang("ann", "#.##/.##.", "H7 10 1 1")
+    _ = enter("bo")
+    _ = corner_from("bo", "H7")
+    reply = simulate(() => send("ann", "remove 7 yes"))
+
+    power_loss()
+    start([])
+    _ = send("ann again", pass)
+    is_up = send("ann again", "list").contains(`"Work of ann" by ann: H7 at moment 10 (1 finder)`)
+    if reply.contains("is down") { expect not is_up }
+    if reply.contains("untouched") { expect is_up }
+    expect corner_from("ann again", "H7") == if is_up { "* **/ ** " } else { "    /    " }
+    expect hang("ann again", "#", "A1 0").contains("Hung as picture 8,")
+  })
+}
+
+test "when one artist takes a picture down twice at once, it comes down once" {
+  with_server(() => {
+    _ = send("twin", hang_the_heart())
+    replies = simulate(only: [], () => tasks.map(["ann", "twin"], who => send(who, "remove 7 yes")))
+    expect replies.sorted() == [is_down(7, 17, 0) + in_hand, no_such_picture]
+  })
+}
+
+test "a picture that's hung on another's tiles as that one comes down is whole" {
+  with_server(() => {
+    for name in ["ann", "bo"] { _ = enter(name) }
+    _ = hang("ann", "###", "H7 10 1 1")
+    draw("bo", "##")
+    lines = [("ann", "remove 7 yes"), ("bo", "hang H7 10 1 1")]
+    replies = simulate(only: [], () => tasks.map(lines, ((name, line)) => send(name, line)))
+    kept = if replies[1].contains("2 shared") { 2 } else { 0 }
+    expect replies[0] == is_down(7, 3 - kept, kept) + in_hand
+    expect replies[1].contains("Hung as picture 8,") and corner_from("bo", "H7") == "**  /    "
   })
 }

@@ -1,4 +1,5 @@
 // What a player can type.
+import error
 import ./hall { Heading, Second, Spot }
 import ./optics
 import ./wall { Title, Vantage }
@@ -22,12 +23,27 @@ pub type Command =
   | draw(Text)
   | preview(Placement)
   | hang(Placement)
+  | ask_to_remove(number: Int)
+  | remove(number: Int)
 
 // `corner` is the drawing's left and top, from 0. Without one, the server chooses.
 pub data Placement { vantage: Vantage, corner: (Int, Int)? }
 
 // Why a line wasn't carried out, in words for the player.
 pub data Complaint { text: Text }
+
+pub const no_such_picture = "There's no such picture. Type list."
+
+// What to say when a change to the wall couldn't be saved.
+pub fn unsaved(what: Str, failure: error.Error) -> Complaint {
+  Complaint {
+    text: if failure.had_no_effect() {
+      "The {what} couldn't be saved, and the wall is untouched. Try again later."
+    } else {
+      "The {what} may or may not have been saved. Check the list before you try again."
+    },
+  }
+}
 
 pub const help = """
   look (or just Enter)                 see the wall: # by the attendant's flame,
@@ -42,7 +58,8 @@ pub const help = """
   hunt [NUMBER]                        feel warmer as you near that picture's spot, or stop
   draw TITLE                           type a drawing in # and . and finish with: end
   preview SPOT MOMENT [COLUMN ROW]     try your drawing, as seen from that spot at that moment
-  hang SPOT MOMENT [COLUMN ROW]        set it in the wall for good
+  hang SPOT MOMENT [COLUMN ROW]        set it in the wall
+  remove NUMBER [yes]                  take a picture of yours down, once you add yes
   help, quit
 
   """
@@ -68,6 +85,8 @@ pub fn parse(line: Str) -> Command {
     ["draw", ..] => :draw(line.trim()["draw".size..].trim())
     ["preview", ..] => :preview(parse_placement(words[1..]))
     ["hang", ..] => :hang(parse_placement(words[1..]))
+    ["remove", number] => :ask_to_remove(parse_picture(number))
+    ["remove", number, "yes"] => :remove(parse_picture(number))
     [word] if parse_heading(word) is some(heading) => :walk(heading, 1)
     [word, paces] if parse_heading(word) is some(heading) => {
       :walk(heading, u8(parse_number(paces, "A number of paces", 1, hall.paces_across - 1)))
@@ -129,10 +148,12 @@ expect parse(
   each("hang", "hang a1 60", "hang a1 0 1", "hang a1 0 0 1", "preview a1 0 1 19")
 ) fails Complaint { .. }
 
+expect parse("remove 1001") == :ask_to_remove(1_001) and parse("REMOVE 7 Yes") == :remove(7)
+expect parse(each("remove", "remove 7 no", "remove 7 y", "remove 7 yes no")) fails Complaint { .. }
 expect parse("list 1001") == :list(1_001) and parse("hunt 1001") == :hunt(1_001)
 
 expect parse(
-  "{each("list", "hunt")} {each("0", "-1", "x", "1.5", "9223372036854775808")}"
+  "{each("list", "hunt", "remove")} {each("0", "-1", "x", "1.5", "9223372036854775808")}"
 ) fails Complaint { text: "A picture's number is 1 or more." }
 
 expect parse_title(each("", "\u{1b}[2J", "x".repeat(41))) fails Complaint { .. }

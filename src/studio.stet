@@ -62,7 +62,7 @@ pub fn preview(mosaic: Wall, work: Sketch, placement: Placement) -> Text {
 
   (vantage, frame) = (placement.vantage, proposal.frame)
   summary(proposal)
-    + "To hang it for good: hang {vantage.spot} {vantage.second} {frame.left + 1} {frame.top + 1}\n"
+    + "To hang it: hang {vantage.spot} {vantage.second} {frame.left + 1} {frame.top + 1}\n"
 }
 
 // Replies once the picture is on disk. A refusal is a Complaint.
@@ -135,12 +135,6 @@ fn save(artist: Name, work: Sketch, placement: Placement) -> Text {
     (state, _) => hang_on(edit state.wall, artist, work, placement),
   ) catch error.Error(failure) {
     Log.line("can't save a picture: {failure}")
-    fail Complaint {
-      text: if failure.had_no_effect() {
-        "The picture couldn't be saved, and the wall is untouched. Try again later."
-      } else {
-        "The picture may or may not have been saved. Check the list before you try again."
-      },
-    }
+    fail protocol.unsaved("picture", failure)
   }
 }

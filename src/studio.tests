@@ -15,7 +15,7 @@ fn wall_of_dots(count: Int) -> Wall {
 test "a preview offers the thousandth picture a place, and not the next" {
   dot = design("#", "K7", 12)
   placement = Placement { vantage: dot.vantage, corner: none }
-  expect preview(wall_of_dots(999), sketch_of(dot), placement).contains("To hang it for good")
+  expect preview(wall_of_dots(999), sketch_of(dot), placement).contains("To hang it: ")
   expect preview(wall_of_dots(1_000), sketch_of(dot), placement)
     .ends_with("It would be refused: the wall holds 1000 pictures already.\n")
 }
@@ -35,7 +35,7 @@ test "a preview promises a place just when hanging succeeds" (room: Few?, attemp
     foreseen = preview(mosaic, sketch_of(next), placement)
     reply = hang_on(edit mosaic, "ann", sketch_of(next), placement) catch refusal { refusal.text }
 
-    expect foreseen.contains("To hang it for good") == reply.contains("Hung as picture")
+    expect foreseen.contains("To hang it: ") == reply.contains("Hung as picture")
     expect above_verdict(foreseen) == above_verdict(reply)
   }
 }

@@ -9,9 +9,11 @@ import ./hall { Second, Spot }
 import ./hunt
 import ./looking { Candle, Glance, Onlooker }
 import ./protocol { Command, Complaint }
+import ./removing
 import ./state { database }
 import ./studio { Quota, Sketch }
 import ./ticker { Ticker }
+import ./wall { Remover }
 
 pub type Visit {
   name: Name,
@@ -57,6 +59,11 @@ pub fn Visit.run(edit self, edit connection: listener.Connection, command: Comma
       @sketch = none
       reply
     }
+    :ask_to_remove(number) => {
+      saved = database.state()
+      removing.ask(saved.wall, saved.finds, number, @remover())
+    }
+    :remove(number) => @remove(number)
   }
 }
 
@@ -83,6 +90,17 @@ fn Visit.current_sketch(self) -> Sketch {
   @sketch else fail Complaint { text: "You have no drawing. Type: draw TITLE" }
 }
 
+fn Visit.remover(self) -> Remover { Remover { name: @name, keeper: none } }
+
+fn Visit.remove(edit self, number: Int) -> Text {
+  removal = removing.take_down(number, @remover())
+  (reply, design) = (removing.report(number, removal), removal.design)
+  if design.artist != @name or @sketch is not none { return reply }
+
+  @sketch = Sketch { title: design.title, drawing: design.frame.drawing }
+  "{reply}Its drawing is in your hand.\n"
+}
+
 fn Visit.move(edit self, spot: Spot, candle: Candle) -> Text {
   @spot = spot
   @candle = candle
@@ -92,7 +110,7 @@ fn Visit.move(edit self, spot: Spot, candle: Candle) -> Text {
 
 fn Visit.hunt(edit self, number: Int?) -> Text {
   if number is some(wanted) and not database.state().wall.pictures.has(wanted) {
-    fail Complaint { text: "There's no such picture. Type list." }
+    fail Complaint { text: protocol.no_such_picture }
   }
 
   @quarry = number
