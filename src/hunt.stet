@@ -23,6 +23,8 @@ pub fn Finds.record(edit self, number: Int, name: Name, at: Moment) {
   if not @finds.has((number, name)) { @finds.insert((number, name), Find { at }) }
 }
 
+pub fn Finds.has(self, number: Int, name: Name) -> Bool { @finds.has((number, name)) }
+
 pub fn Finds.forget(edit self, number: Int) {
   claim @is_without(old self, number)
 

@@ -1065,3 +1065,121 @@ test "a picture that's hung on another's tiles as that one comes down is whole" 
     expect replies[1].contains("Hung as picture 8,") and corner_from("bo", "H7") == "**  /    "
   })
 }
+
+// ## Hunting a picture that comes down
+
+const notice = "Picture 7 has been taken down.\n"
+
+test "a picture's finds go with it, and its hunter is told once" {
+  with_server(() => {
+    _ = hang_the_heart()
+    for name in ["bo", "cy"] { _ = enter(name) }
+    expect send("bo", "go M2\ndrop\ngo H7").contains("You found 7.")
+    expect send("bo", "list").contains("You have found 2 of 7.")
+    expect send("cy", "hunt 7").contains(`Hunting "A heart"`)
+    expect send("ann", "remove 7 yes") == is_down(7, 17, 0) + in_hand
+
+    told = send("cy", "look")
+    expect told.lines()[21] == notice.trim() and not told.contains("Hunting")
+    after = send("cy", "look")
+    expect not after.contains("taken down") and not after.contains("Hunting")
+    expect send("cy", "hunt 7") == no_such_picture
+
+    list = send("bo", "list")
+    expect numbers_in(list) == [1, 2, 3, 4, 5, 6] and list.contains("You have found 1 of 6.")
+    expect stored_rows("finds.finds").size == 3  // Each of them found the candle on coming in.
+  })
+}
+
+test "a hunter who is watching or waiting is told once, even if the wall looks the same" {
+  with_server(() => {
+    _ = hang_the_heart()
+    _ = enter("cy")
+    _ = send("cy", "snuff\ngo Y1\nhunt 7")
+    _ = send_and_wait("cy", "wait 0")
+    (line, ending) = each(("watch", "full circle.\n> "), ("wait 5", "{notice}> "))
+    _ = send("cy", line)
+    _ = send("ann", "remove 7 yes")
+
+    soon = write_bytes("cy", "", if line == "watch" { 1s } else { 5s }).bytes().utf8_lossy()
+    expect soon.contains(notice)
+    wait(1m)
+    sent = soon + write_bytes("cy", "", 1s).bytes().utf8_lossy()
+    expect sent.count(notice) == 1 and not sent.contains("Hunting") and sent.ends_with(ending)
+    expect not send("cy", "look").contains("taken down")
+  })
+}
+
+// Sends a line whose reply has to wait for the disk.
+fn begin(connection: Str, line: Str) {
+  expect write_bytes(connection, "{line}\n", 1s).bytes().is_empty()
+}
+
+fn reply_on(connection: Str) -> Text { write_bytes(connection, "", 20s).bytes().utf8_lossy() }
+
+test "a picture that comes down while its find is being saved isn't announced" {
+  with_server(() => {
+    _ = hang_the_heart()
+    _ = hang("ann", "#", "H7 10 1 1")
+    _ = enter("bo")
+    _ = send("bo", "go M2\ndrop\nhunt 7")
+    set_disk_fault(:slow(3s))
+    begin("ann", "remove 7 yes")
+    begin("bo", "go H7")
+
+    expect reply_on("ann").starts_with("Picture 7 is down.")
+    reply = reply_on("bo")
+    expect reply.lines()[21..] == [
+      notice.trim(),
+      `You glimpse "A ship" (hunt 6), meant to be seen from elsewhere.`,
+      `You found 8. "Work of ann" by ann: H7 at moment 10!`,
+      "> ",
+    ]
+    expect not reply.contains("A heart") and not send("bo", "look").contains("taken down")
+    expect stored_rows("finds.finds").size == 3  // Two of the candle, and one of picture 8.
+  })
+}
+
+test "a look that waits to save one find doesn't glimpse a picture that comes down meanwhile" {
+  with_server(() => {
+    _ = hang_the_heart()
+    expect hang("ann", "#", "H9 10 1 1").contains("Hung")
+    _ = enter("bo")
+    _ = send("bo", "go M2\ndrop")
+    is_removed = each(false, true)
+    set_disk_fault(:slow(3s))
+    if is_removed { begin("ann", "remove 7 yes") }
+    begin("bo", "go H9")
+    reply = reply_on("bo")
+    expect reply.contains("You found 8.") and reply.contains(`"A heart" (hunt 7)`) != is_removed
+  })
+}
+
+test "a watch goes on if the picture that it would have found comes down first" {
+  with_server(() => {
+    _ = hang_the_heart()
+    _ = enter("bo")
+    _ = send("bo", "snuff\ngo H7\nhunt 7")
+    _ = send_and_wait("bo", "wait 8")
+    _ = send("bo", "watch")
+    set_disk_fault(:slow(5s))
+    expect send("ann", "remove 7 yes").starts_with("Picture 7 is down.")
+    wait(1m)
+    sent = reply_on("bo")
+    expect sent.count(notice) == 1 and not sent.contains("You found")
+    expect sent.ends_with("full circle.\n> ")
+  })
+}
+
+test "when a picture is found and taken down at once, its hunter hears of one or the other" {
+  with_server(() => {
+    _ = hang_the_heart()
+    _ = enter("bo")
+    _ = send("bo", "go M2\ndrop\nhunt 7")
+    lines = [("bo", "go H7"), ("ann", "remove 7 yes")]
+    replies = simulate(only: [], () => tasks.map(lines, ((name, line)) => send(name, line)))
+    expect replies[0].contains("You found 7.") != replies[0].contains(notice)
+    expect replies[1] == is_down(7, 17, 0) + in_hand and stored_rows("finds.finds").size == 2
+    expect not send("bo", "look").contains("taken down")
+  })
+}

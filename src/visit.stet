@@ -10,10 +10,13 @@ import ./hunt
 import ./looking { Candle, Glance, Onlooker }
 import ./protocol { Command, Complaint }
 import ./removing
-import ./state { database }
+import ./state { State, database }
 import ./studio { Quota, Sketch }
 import ./ticker { Ticker }
 import ./wall { Remover }
+
+const find_not_saved =
+  "You've seen a picture, but your find may not have been saved. Look again later.\n"
 
 pub type Visit {
   name: Name,
@@ -148,30 +151,53 @@ pub fn Visit.look(edit self) -> Text { @glance(hall.second_at(Clock.now())).text
 
 // Looks at the wall, and saves any finds.
 fn Visit.glance(edit self, second: Second) -> Glance {
-  onlooker = Onlooker { name: @name, spot: @spot, candle: @candle, quarry: @quarry }
-  other_flames = crowd.flames_near(@presence.others(), @spot)
-  saved = database.state()
-  var seen = looking.glance(saved.wall, saved.finds, onlooker, other_flames, second)
-  if not seen.found.is_empty() { seen.notes.add(@record_finds(seen.found)) }
+  taken_down = database.state().wall.taken_down
+  var seen = @peer(second)
+  if not seen.found.is_empty() {
+    is_saved = @save_finds(seen.found)
+
+    // Nothing is said of a picture that has come down during that wait, so look again if one has.
+    saved = database.state()
+    if saved.wall.taken_down != taken_down {
+      found = seen.found.filter(number => saved.wall.pictures.has(number))
+      seen = Glance { ..@peer(second), found }
+    }
+
+    seen.notes.add(if is_saved { @announce(saved, seen.found) } else { find_not_saved })
+  }
+
   if seen.is_quarry_down { @quarry = none }
   seen
 }
 
-// A hunt only ends once its find is saved.
-fn Visit.record_finds(edit self, numbers: [Int]) -> Text {
-  reply = database.change(rules.no_caller(), (state, tx) => {
-    var news = ""
-    for number in numbers {
-      state.finds.record(number, @name, tx.now)
-      news.add("You found {hunt.caption(number, state.wall.picture(number).design, true)}!\n")
-    }
+fn Visit.peer(self, second: Second) -> Glance {
+  onlooker = Onlooker { name: @name, spot: @spot, candle: @candle, quarry: @quarry }
+  other_flames = crowd.flames_near(@presence.others(), @spot)
+  saved = database.state()
+  looking.glance(saved.wall, saved.finds, onlooker, other_flames, second)
+}
 
-    news
+// Returns false if they may not have been saved.
+fn Visit.save_finds(self, numbers: [Int]) -> Bool {
+  database.change(rules.no_caller(), (state, tx) => {
+    for number in numbers {
+      if state.wall.pictures.has(number) { state.finds.record(number, @name, tx.now) }
+    }
   }) catch e {
     Log.line("can't save a find: {e}")
-    return "You've seen a picture, but your find may not have been saved. Look again later.\n"
+    return false
   }
 
-  if @quarry is some(number) and numbers.has(number) { @quarry = none }
-  reply
+  true
+}
+
+// A find is only announced, and only ends a hunt, once it's saved.
+fn Visit.announce(edit self, saved: State, numbers: [Int]) -> Text {
+  var news = ""
+  for number in numbers.filter(each => saved.finds.has(each, @name)) {
+    news.add("You found {hunt.caption(number, saved.wall.picture(number).design, true)}!\n")
+    if @quarry == some(number) { @quarry = none }
+  }
+
+  news
 }
