@@ -6,6 +6,7 @@ import server/scenarios {
   checkpoint, close, power_loss, send_sigterm, set_disk_fault, start, stored_rows, wait,
   write_bytes, write_bytes_until,
 }
+import ./founders
 import ./guests { Name }
 import ./samples { design }
 import ./state { State }
@@ -1181,5 +1182,69 @@ test "when a picture is found and taken down at once, its hunter hears of one or
     expect replies[0].contains("You found 7.") != replies[0].contains(notice)
     expect replies[1] == is_down(7, 17, 0) + in_hand and stored_rows("finds.finds").size == 2
     expect not send("bo", "look").contains("taken down")
+  })
+}
+
+// ## The keeper
+
+test "the server won't start with a keeper who hasn't signed" {
+  with_server(() => {
+    _ = enter("ann")
+    send_sigterm()
+    since = checkpoint()
+    restart(["--keeper", each("zed", "ann!", "")])
+    expect since.exit_codes() == [1] and not since.output().contains("listening")
+    expect since.was_logged("The keeper has to sign the guest book first.")
+  })
+}
+
+test "the keeper takes down any picture, and learns no vantage or drawing by it" {
+  with_server(() => {
+    (ann, bo) = (hang_the_heart(), enter("bo"))
+    restart(["--keeper", each("bo", "Bo")])
+    for (connection, pass) in [("artist", ann), ("keeper", bo)] { _ = send(connection, pass) }
+    expect send("artist", "remove 2 yes") == no_right
+
+    line = `7. "A heart" by ann: hidden (0 finders)`
+    expect send("keeper", "remove 7") == "{line}\nTo take it down for good: remove 7 yes\n> "
+    expect send("keeper", "list").lines().has(line)
+    expect send("keeper", "remove 7 yes") == is_down(7, 17, 0) + "> "
+    expect send("keeper", "preview H7 10").starts_with("You have no drawing.")
+    expect send("keeper", "remove 2 yes") == is_down(2, 41, 0) + "> "
+
+    restart([])
+    _ = send("former keeper", bo)
+    expect send("former keeper", "remove 3 yes") == no_right
+  })
+}
+
+test "an emptied wall stays empty, and taking down neither costs quota nor gives it back" {
+  with_server(() => {
+    pass = enter("ann")
+    restart(["--keeper", "ann", "--pictures-per-day", "1"])
+    _ = send("keeper", pass)
+    first_after_hanging = each(1, 4)
+    for number in 1..first_after_hanging {
+      expect send("keeper", "remove {number} yes").contains("is down.")
+    }
+
+    expect hang("keeper", "#", "H7 10").contains("Hung as picture 7,")
+    for number in first_after_hanging..=7 {
+      expect send("keeper", "remove {number} yes").contains("is down.")
+    }
+
+    expect send("keeper", "hang H7 10")
+      == "Your address has hung its share of pictures for now.\n> "
+
+    power_loss()
+    start([])
+    _ = send("again", pass)
+    expect send("again", "list") == "You have found 0 of 0. For clues to one, type: hunt NUMBER\n> "
+    for next in founders.designs() + [design("#", "H7", 10)] {
+      rows = attendant_shows("again", "{next.vantage.spot}", next.vantage.second)
+      expect rows.size == 18 and rows.all(row => row.is_empty())
+    }
+
+    expect hang("again", "#", "H7 10").contains("Hung as picture 8,")
   })
 }

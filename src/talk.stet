@@ -2,6 +2,7 @@
 import net
 import server/listener
 import ./door
+import ./guests { Name }
 import ./protocol
 import ./studio { Quota }
 import ./turns
@@ -15,9 +16,13 @@ pub const options: listener.Options = listener.Options {
   memory_per_connection: 128 << 10,  // A client that stops reading leaves 64 KB of replies unsent.
 }
 
-pub fn handle_connection(edit connection: listener.Connection, pictures_per_day: Int) {
+pub fn handle_connection(
+  edit connection: listener.Connection,
+  pictures_per_day: Int,
+  keeper: Name?,
+) {
   name = door.admit(edit connection) else return
-  var visit = Visit(name, Quota { address: "{connection.source()}", pictures_per_day })
+  var visit = Visit(name, Quota { address: "{connection.source()}", pictures_per_day }, keeper)
   turns.wait_for_turn(connection)
   connection.send(visit.look())
   connection.send("Pictures are hidden in the gold. Type help.\n")

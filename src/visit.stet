@@ -21,6 +21,7 @@ const find_not_saved =
 pub type Visit {
   name: Name,
   quota: Quota,
+  keeper: Name?,
   presence: Presence,
   spot: Spot = hall.entrance,
   candle: Candle = :carried,
@@ -28,9 +29,9 @@ pub type Visit {
   quarry: Int? = none,  // The number of the picture that's being hunted.
 }
 
-pub fn Visit.new(name: Name, quota: Quota) -> Visit {
+pub fn Visit.new(name: Name, quota: Quota, keeper: Name?) -> Visit {
   presence = crowd.arrive(Figure { name, spot: hall.entrance, flame: hall.entrance })
-  Visit { name, quota, presence }
+  Visit { name, quota, keeper, presence }
 }
 
 // Returns the reply.
@@ -93,7 +94,7 @@ fn Visit.current_sketch(self) -> Sketch {
   @sketch else fail Complaint { text: "You have no drawing. Type: draw TITLE" }
 }
 
-fn Visit.remover(self) -> Remover { Remover { name: @name, keeper: none } }
+fn Visit.remover(self) -> Remover { Remover { name: @name, keeper: @keeper } }
 
 fn Visit.remove(edit self, number: Int) -> Text {
   removal = removing.take_down(number, @remover())
