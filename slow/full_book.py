@@ -1,10 +1,12 @@
 #!/usr/bin/env python3
 """The built server signs 100,000 names, counting the founder's, and no more after a restart.
+Then the keeper takes down the picture that they all found on coming in.
 
 It takes about a minute, so the gate leaves it out. Run it in an empty folder, with the built
 program in PROGRAM and a free port in PORT.
 """
 import sys
+import time
 from concurrent.futures import ThreadPoolExecutor
 from pathlib import Path
 
@@ -40,8 +42,19 @@ try:
 
     server.kill()
     server.wait()
-    server = start_server()
+    server = start_server(keeper="first")
     assert all_replies("late") == FULL
-    assert "Welcome back, first." in Player(name_and_key).welcome
+    keeper = Player(name_and_key)
+    assert "Welcome back, first." in keeper.welcome
+
+    assert "(99,999 finders)" in keeper.ask("remove 1")
+    began = time.monotonic()
+    assert keeper.ask("remove 1 yes").startswith("Picture 1 is down.")
+    print(f"removing with 99,999 finds: {(time.monotonic() - began) * 1000:.0f} ms")
+
+    server.kill()
+    server.wait()
+    server = start_server()
+    assert Player(name_and_key).ask("list").startswith("2. ")
 finally:
     server.kill()

@@ -11,9 +11,9 @@ DATA = Path("hall")
 SOLID = "\n".join(["#" * 24] * 12)
 
 
-def start_server(log=None):
+def start_server(log=None, keeper=None):
     options = ["--listen", f"127.0.0.1:{PORT}", "--data", DATA, "--pictures-per-day", "2000"]
-    command = [os.environ["PROGRAM"], *options]
+    command = [os.environ["PROGRAM"], *options, *(["--keeper", keeper] if keeper else [])]
     server = subprocess.Popen(command, stdout=subprocess.PIPE, stderr=log, umask=0)
     assert server.stdout.readline().startswith(b"listening")
     return server
