@@ -67,6 +67,7 @@ fn Finds.sighting(self, number: Int, picture: Picture, sight: View, name: Name) 
 
 // The pictures in sight that this visitor doesn't know yet.
 pub fn Finds.sightings(self, mosaic: Wall, sight: View, name: Name) -> Sightings {
+  claim mosaic.numbers() returns _
   claim result.found
     == mosaic.numbers().filter(number => @due_at(number, mosaic, sight, name) == some(:found))
   claim result.glimpsed

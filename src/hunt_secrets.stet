@@ -33,12 +33,20 @@ pub spec fn are_equally_near(one: Wall, other: Wall, sight: View) -> Bool {
   }
 }
 
+proof fn numbers_agree(one: Wall, other: Wall, finds: Finds, name: Name) {
+  require differ_only_in_secrets(one, other, finds, name)
+  claim identical(one.numbers(), other.numbers())
+
+  same_members_sorted(one.numbers(), other.numbers(), (a, b) => a < b)
+}
+
 pub proof fn lists_agree(one: Wall, other: Wall, finds: Finds, name: Name, first: Int) {
   require differ_only_in_secrets(one, other, finds, name)
   claim if finds.list(one, name, first) returns a and finds.list(other, name, first) returns b {
     a == b
   }
 
+  numbers_agree(one, other, finds, name)
   entries_agree(one, other, finds, name, page(one.numbers(), first))
 }
 
@@ -55,6 +63,7 @@ pub proof fn sightings_agree(one: Wall, other: Wall, finds: Finds, name: Name, s
   require are_equally_near(one, other, sight)
   claim finds.sightings(one, sight, name) == finds.sightings(other, sight, name)
 
+  numbers_agree(one, other, finds, name)
   prove every number: Int {
     finds.due_at(number, one, sight, name) == finds.due_at(number, other, sight, name)
   }

@@ -100,6 +100,44 @@ pub proof fn respect_carries_over(first: Patch, second: Patch, third: Patch, cel
   claim third.respects(first, cell)
 }
 
+// A tile that glints isn't free, and it goes on glinting while its tilt is the same.
+pub proof fn glint_stays(was: Patch, now: Patch, cell: Cell, slot: Slot, sight: Sight) {
+  claim if was.glints_at(cell, slot, sight) {
+    was.tilt(slot) != flat
+      and if now.tilt(slot) == was.tilt(slot) { now.glints_at(cell, slot, sight) }
+  }
+
+  optics.flat_tile_is_dark(cell, slot, sight)
+}
+
+// Claiming the first free tile harms nobody, if it misses every blank.
+proof fn turn_is_harmless(was: Patch, now: Patch, cell: Cell, slot: Slot, sight: Sight) {
+  require was.is_first_free(slot), now.glints_at(cell, slot, sight), not was.shines(cell, sight)
+  require every other: Slot { other == slot or now.tilt(other) == was.tilt(other) }
+  require now.blanks == was.blanks
+  require every blank in was.blanks { not now.glints_at(cell, slot, blank) }
+  claim now.respects(was, cell) and now.gained_dot(was, cell, sight)
+
+  glint_stays(now, was, cell, slot, sight)
+  prove every each: Sight {
+    every other: Slot {
+      was.glints_at(cell, other, each) == (other != slot and now.glints_at(cell, other, each))
+    }
+  } by {
+    glint_stays(was, now, cell, other, each)
+    glint_stays(now, was, cell, other, each)
+  }
+
+  prove every other: Slot { was.is_first_free(other) == (other == slot) }
+  prove every each: Sight {
+    if was.shines(cell, each) { now.shines(cell, each) }
+  }
+
+  prove every blank in was.blanks {
+    if now.shines(cell, blank) { was.shines(cell, blank) }
+  }
+}
+
 pub fn Patch.glinting_slots(self, cell: Cell, sight: Sight) -> List<Slot> {
   claim every slot: Slot { result.has(slot) == @glints_at(cell, slot, sight) }
 
@@ -155,6 +193,7 @@ pub fn Patch.add_dot(edit self, cell: Cell, sight: Sight) -> Slot? {
     :share(slot) => slot
     :turn(slot, tilt) => {
       if slot < @tilts.size { @tilts[slot] = tilt } else { @tilts.push(tilt) }
+      proof turn_is_harmless(old self, self, cell, slot, sight)
       slot
     }
   }

@@ -6,7 +6,7 @@ import ./protocol { Complaint }
 import ./state { database }
 import ./wall { Denial, Removal, Remover, Wall }
 
-fn complaint(denial: Denial) -> Complaint {
+pub fn complaint(denial: Denial) -> Complaint {
   Complaint {
     text: match denial {
       :no_such_picture => protocol.no_such_picture

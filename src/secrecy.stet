@@ -9,11 +9,13 @@ import ./guests { Name }
 import ./hall { Second, Spot }
 import ./hunt { Finds, are_equally_near, band, differ_only_in_secrets }
 import ./looking { Onlooker }
+import ./optics { Tile }
 import ./placing
 import ./protocol { Complaint, Placement }
+import ./removing
 import ./studio { Sketch }
 import ./view { View }
-import ./wall { Wall }
+import ./wall { Remover, Wall }
 
 // The list tells nothing about a hidden spot or moment.
 pub proof fn list_keeps_secrets(one: Wall, other: Wall, finds: Finds, name: Name, first: Int) {
@@ -101,4 +103,46 @@ pub proof fn hang_keeps_secrets(
   }
 
   placing.surveys_agree(one, placement.vantage.sight(), other, placement.vantage.sight())
+}
+
+fn ask_to_remove(mosaic: Wall, finds: Finds, number: Int, by: Remover) -> Outcome {
+  :replied(removing.ask(mosaic, finds, number, by) catch complaint { return :refused(complaint) })
+}
+
+// Asking about a picture tells nothing about a hidden spot or moment, even to the keeper.
+pub proof fn asking_keeps_secrets(one: Wall, other: Wall, finds: Finds, number: Int, by: Remover) {
+  require differ_only_in_secrets(one, other, finds, by.name)
+  claim if ask_to_remove(one, finds, number, by) returns reply
+      and ask_to_remove(other, finds, number, by) returns other_reply {
+    reply == other_reply
+  }
+}
+
+fn remove(take mosaic: Wall, number: Int, by: Remover) -> Outcome {
+  // allow(lost-edit): only the reply matters here.
+  removal = mosaic.take_down(number, by) catch denial {
+    return :refused(removing.complaint(denial))
+  }
+
+  :replied(removing.report(number, removal))
+}
+
+// Nor does taking it down, beyond which of its tiles other pictures use.
+pub proof fn removal_keeps_secrets(one: Wall, other: Wall, finds: Finds, number: Int, by: Remover) {
+  require differ_only_in_secrets(one, other, finds, by.name)
+  claim if remove(one, number, by) returns reply and remove(other, number, by) returns other_reply {
+    reply == other_reply
+  }
+
+  prove every tile: Tile {
+    one.uses_besides(number, tile) == other.uses_besides(number, tile)
+  }
+
+  if one.pictures.row(number) is some(gone) {
+    count_same(
+      gone.tiles,
+      tile => not one.uses_besides(number, tile),
+      tile => not other.uses_besides(number, tile),
+    )
+  }
 }

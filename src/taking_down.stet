@@ -31,7 +31,7 @@ pub fn Wall.take_down(edit self, number: Int, by: Remover) -> Removal fails Deni
   claim if succeeds {
     (old @pictures).row(number) is some(gone)
       and result.design == gone.design
-      and result.freed == gone.tiles.count(tile => not @uses(tile))
+      and result.freed == gone.tiles.count(tile => not (old self).uses_besides(number, tile))
       and result.kept == gone.tiles.size - result.freed
   }
 
@@ -45,9 +45,11 @@ pub fn Wall.take_down(edit self, number: Int, by: Remover) -> Removal fails Deni
 
   sight = design.vantage.sight()
   (in_use, reserved) = (@tiles_in_use(), @cells_reserved_for(sight))
+  prove every tile: Tile { in_use.has(tile) == (old self).uses_besides(number, tile) }
   freed = tiles.filter(tile => not in_use.has(tile))
   @free_tiles(freed)
   @release_blanks(design.frame.blank_cells().filter(cell => not reserved.has(cell)), sight)
+  proof removal_keeps_order(old self, self, number)
   Removal { design, freed: freed.size, kept: tiles.size - freed.size }
 }
 
@@ -63,7 +65,14 @@ fn Wall.cells_reserved_for(self, sight: Sight) -> Set<Cell> {
   claim every cell: Cell { result.has(cell) == @needs_blank(cell, sight) }
 
   var cells = Set<Cell>()
-  for number in @numbers() {
+  numbers = @numbers()
+  for done, number in numbers {
+    invariant every cell: Cell {
+      cells.has(cell) == any at in 0..done {
+        @pictures.row(numbers[at]) is some(picture) and picture.has_blank(cell, sight)
+      }
+    }
+
     design = @picture(number).design
     if design.vantage.sight() == sight { cells.extend(design.frame.blank_cells()) }
   }
@@ -121,6 +130,12 @@ pub spec fn Wall.uses(self, tile: Tile) -> Bool {
   }
 }
 
+pub spec fn Wall.uses_besides(self, left_out: Int, tile: Tile) -> Bool {
+  any number: Int {
+    number != left_out and @pictures.row(number) is some(picture) and picture.tiles.has(tile)
+  }
+}
+
 pub spec fn Wall.needs_blank(self, cell: Cell, sight: Sight) -> Bool {
   any number: Int {
     @pictures.row(number) is some(picture) and picture.has_blank(cell, sight)
@@ -149,5 +164,44 @@ pub spec fn Wall.is_without(self, was: Wall, number: Int) -> Bool {
 pub spec fn Wall.is_tidy(self) -> Bool {
   (every tile: Tile { @tilt(tile) == flat or @uses(tile) }) and every cell: Cell {
     every sight in @patch(cell).blanks { @needs_blank(cell, sight) }
+  }
+}
+
+proof fn removal_keeps_order(was: Wall, now: Wall, number: Int) {
+  require now.is_without(was, number)
+  claim if was.is_sound() { now.is_sound() }
+  claim if was.is_tidy() { now.is_tidy() }
+
+  prove now.last_number() == was.last_number()
+  prove every other: Int {
+    other == number or now.pictures.row(other) == was.pictures.row(other)
+  }
+
+  prove every other: Int {
+    if now.pictures.row(other) is some(picture) and was.holds(picture) { now.holds(picture) }
+  } by {
+    if now.pictures.row(other) is some(picture) and was.holds(picture) {
+      prove every tile in picture.tiles { now.uses(tile) }
+      prove every cell: Cell {
+        sight = picture.design.vantage.sight()
+        if picture.has_blank(cell, sight) { now.needs_blank(cell, sight) }
+      }
+
+      still_holds(was, now, picture)
+    }
+  }
+
+  if was.pictures.row(number) is some(gone) {
+    prove every tile: Tile {
+      if was.uses(tile) { now.uses(tile) or gone.tiles.has(tile) }
+    }
+
+    prove every cell: Cell {
+      every sight: Sight {
+        if was.needs_blank(cell, sight) {
+          now.needs_blank(cell, sight) or gone.has_blank(cell, sight)
+        }
+      }
+    }
   }
 }

@@ -118,6 +118,7 @@ pub fn Wall.hang(edit self, design: Design) -> Int fails Refusal {
   tiles = @set_tiles(design.frame, sight)
   number = @last_number() + 1
   @pictures.insert(number, Picture { design, tiles })
+  proof hanging_keeps_order(old self, self, number)
   number
 }
 
@@ -206,6 +207,92 @@ pub proof fn respect_carries_over(first: Wall, second: Wall, third: Wall) {
 
   prove every cell: Cell { third.patch(cell).respects(first.patch(cell), cell) } by {
     patch.respect_carries_over(first.patch(cell), second.patch(cell), third.patch(cell), cell)
+  }
+}
+
+// A picture stays whole while its tiles keep their tilts, and its blanks stay reserved.
+proof fn still_holds(was: Wall, now: Wall, picture: Picture) {
+  require was.holds(picture)
+  require every tile in picture.tiles { was.tilt(tile) == flat or now.tilt(tile) == was.tilt(tile) }
+  require every cell: Cell {
+    sight = picture.design.vantage.sight()
+    if picture.has_blank(cell, sight) and was.patch(cell).blanks.has(sight) {
+      now.patch(cell).blanks.has(sight)
+    }
+  }
+
+  claim now.holds(picture)
+
+  sight = picture.design.vantage.sight()
+  prove every tile in picture.tiles {
+    now.patch(tile.cell).glints_at(tile.cell, tile.slot, sight)
+  } by {
+    patch.glint_stays(was.patch(tile.cell), now.patch(tile.cell), tile.cell, tile.slot, sight)
+  }
+}
+
+proof fn hanging_keeps_order(was: Wall, now: Wall, number: Int) {
+  require now.respects(was), now.pictures.differs_only_at(was.pictures, number)
+  require was.pictures.row(number) is none,
+    number == was.last_number() + 1,
+    number == now.last_number()
+  require now.pictures.row(number) is some(picture)
+    and now.holds(picture)
+    and (every tile: Tile { now.tilt(tile) == was.tilt(tile) or picture.tiles.has(tile) })
+    and every cell: Cell {
+      is_marked(
+        now.patch(cell),
+        was.patch(cell),
+        cell,
+        picture.design.frame,
+        picture.design.vantage.sight(),
+      )
+    }
+
+  claim if was.is_sound() { now.is_sound() }
+  claim if was.is_tidy() { now.is_tidy() }
+
+  prove every tile: Tile { was.tilt(tile) == flat or now.tilt(tile) == was.tilt(tile) } by {
+    prove now.patch(tile.cell).respects(was.patch(tile.cell), tile.cell)
+  }
+
+  prove every other: Int {
+    if was.pictures.row(other) is some(earlier) and was.holds(earlier) { now.holds(earlier) }
+  } by {
+    if was.pictures.row(other) is some(earlier) and was.holds(earlier) {
+      still_holds(was, now, earlier)
+    }
+  }
+
+  prove every other: Int {
+    other == number or now.pictures.row(other) == was.pictures.row(other)
+  }
+
+  prove every tile: Tile {
+    if was.uses(tile) or now.tilt(tile) != was.tilt(tile) { now.uses(tile) }
+  }
+
+  prove every cell: Cell {
+    every sight: Sight {
+      if was.needs_blank(cell, sight) { now.needs_blank(cell, sight) }
+    }
+  }
+
+  prove every cell: Cell {
+    every sight in now.patch(cell).blanks {
+      was.patch(cell).blanks.has(sight) or now.needs_blank(cell, sight)
+    }
+  } by {
+    if now.pictures.row(number) is some(picture) {
+      prove is_marked(
+        now.patch(cell),
+        was.patch(cell),
+        cell,
+        picture.design.frame,
+        picture.design.vantage.sight(),
+      )
+      prove was.patch(cell).blanks.has(sight) or picture.has_blank(cell, sight)
+    }
   }
 }
 
