@@ -127,15 +127,6 @@ proof fn turn_is_harmless(was: Patch, now: Patch, cell: Cell, slot: Slot, sight:
     glint_stays(was, now, cell, other, each)
     glint_stays(now, was, cell, other, each)
   }
-
-  prove every other: Slot { was.is_first_free(other) == (other == slot) }
-  prove every each: Sight {
-    if was.shines(cell, each) { now.shines(cell, each) }
-  }
-
-  prove every blank in was.blanks {
-    if now.shines(cell, blank) { was.shines(cell, blank) }
-  }
 }
 
 pub fn Patch.glinting_slots(self, cell: Cell, sight: Sight) -> List<Slot> {

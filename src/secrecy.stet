@@ -137,12 +137,4 @@ pub proof fn removal_keeps_secrets(one: Wall, other: Wall, finds: Finds, number:
   prove every tile: Tile {
     one.uses_besides(number, tile) == other.uses_besides(number, tile)
   }
-
-  if one.pictures.row(number) is some(gone) {
-    count_same(
-      gone.tiles,
-      tile => not one.uses_besides(number, tile),
-      tile => not other.uses_besides(number, tile),
-    )
-  }
 }

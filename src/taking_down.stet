@@ -167,35 +167,21 @@ pub spec fn Wall.is_tidy(self) -> Bool {
   }
 }
 
+// The other pictures still have all that they need, and all that's left is needed by one of them.
 proof fn removal_keeps_order(was: Wall, now: Wall, number: Int) {
   require now.is_without(was, number)
   claim if was.is_sound() { now.is_sound() }
   claim if was.is_tidy() { now.is_tidy() }
 
-  prove now.last_number() == was.last_number()
-  prove every other: Int {
-    other == number or now.pictures.row(other) == was.pictures.row(other)
-  }
-
   prove every other: Int {
     if now.pictures.row(other) is some(picture) and was.holds(picture) { now.holds(picture) }
   } by {
     if now.pictures.row(other) is some(picture) and was.holds(picture) {
-      prove every tile in picture.tiles { now.uses(tile) }
-      prove every cell: Cell {
-        sight = picture.design.vantage.sight()
-        if picture.has_blank(cell, sight) { now.needs_blank(cell, sight) }
-      }
-
       still_holds(was, now, picture)
     }
   }
 
   if was.pictures.row(number) is some(gone) {
-    prove every tile: Tile {
-      if was.uses(tile) { now.uses(tile) or gone.tiles.has(tile) }
-    }
-
     prove every cell: Cell {
       every sight: Sight {
         if was.needs_blank(cell, sight) {

@@ -231,6 +231,7 @@ proof fn still_holds(was: Wall, now: Wall, picture: Picture) {
   }
 }
 
+// The new picture leaves the others whole, and needs each tile and blank that it adds.
 proof fn hanging_keeps_order(was: Wall, now: Wall, number: Int) {
   require now.respects(was), now.pictures.differs_only_at(was.pictures, number)
   require was.pictures.row(number) is none,
@@ -252,10 +253,6 @@ proof fn hanging_keeps_order(was: Wall, now: Wall, number: Int) {
   claim if was.is_sound() { now.is_sound() }
   claim if was.is_tidy() { now.is_tidy() }
 
-  prove every tile: Tile { was.tilt(tile) == flat or now.tilt(tile) == was.tilt(tile) } by {
-    prove now.patch(tile.cell).respects(was.patch(tile.cell), tile.cell)
-  }
-
   prove every other: Int {
     if was.pictures.row(other) is some(earlier) and was.holds(earlier) { now.holds(earlier) }
   } by {
@@ -268,10 +265,6 @@ proof fn hanging_keeps_order(was: Wall, now: Wall, number: Int) {
     other == number or now.pictures.row(other) == was.pictures.row(other)
   }
 
-  prove every tile: Tile {
-    if was.uses(tile) or now.tilt(tile) != was.tilt(tile) { now.uses(tile) }
-  }
-
   prove every cell: Cell {
     every sight: Sight {
       if was.needs_blank(cell, sight) { now.needs_blank(cell, sight) }
@@ -281,17 +274,6 @@ proof fn hanging_keeps_order(was: Wall, now: Wall, number: Int) {
   prove every cell: Cell {
     every sight in now.patch(cell).blanks {
       was.patch(cell).blanks.has(sight) or now.needs_blank(cell, sight)
-    }
-  } by {
-    if now.pictures.row(number) is some(picture) {
-      prove is_marked(
-        now.patch(cell),
-        was.patch(cell),
-        cell,
-        picture.design.frame,
-        picture.design.vantage.sight(),
-      )
-      prove was.patch(cell).blanks.has(sight) or picture.has_blank(cell, sight)
     }
   }
 }
