@@ -4,7 +4,7 @@ A shared wall of 23,328 gold tiles, served over TCP. An attendant carries a cand
     stet build
     tmp/main --listen 127.0.0.1:7000
 
-Connect with any line client, such as `nc 127.0.0.1 7000`, in a window of at least 80 by 24. The wall is saved in `./data`, or in `--data DIR`. One address may hang 50 pictures a day, or `--pictures-per-day N`.
+Connect with any line client, such as `nc 127.0.0.1 7000`, in a window of at least 80 by 24. The wall is saved in `./data`, or in `--data DIR`. One address may hang 50 pictures a day, or `--pictures-per-day N`. `--keeper NAME` lets that guest take down any picture, for that run of the server. They have to have signed the guest book first, or the server won't start.
 
 ## Playing
 Type a name, and keep the key that you're given if you want to come back as the same person. (`help` and `quit` work at the door too, so they can't be signed.) You then see the wall. A tile shows as `#` if it reflects the attendant's flame to you, `*` for your own and `.` for another visitor's. `help` lists the commands, and `map` shows the floor, from A1 to Y13.
@@ -16,7 +16,7 @@ Type a name, and keep the key that you're given if you want to come back as the 
     go F6
     watch
 
-**To hide a picture,** draw it, up to 24 wide and 12 tall, and choose a spot and a moment from 0 to 59. The server picks the part of the wall, unless you add a column and a row. Hanging is for good.
+**To hide a picture,** draw it, up to 24 wide and 12 tall, and choose a spot and a moment from 0 to 59. The server picks the part of the wall, unless you add a column and a row.
 
     draw A heart
     .##.##.
@@ -31,6 +31,13 @@ Type a name, and keep the key that you're given if you want to come back as the 
 
 Each character of the wall is 18 tiles, so many pictures can pass through it. A dot shares a tile that already glints the right way, and otherwise tilts a free one. The wall begins to refuse ordinary drawings when it has about 150 to 200.
 
+**To take a picture down,** you have to be its artist or the keeper. `remove 7` shows which one you mean, and `remove 7 yes` takes it down for good, along with its finds. The tiles and blanks that no other picture needs are free again. An artist who has no drawing in hand gets that one back. Its number is never given again.
+
+    remove 7
+    remove 7 yes
+
+A wall that was saved before there was a `remove` opens as it is. Once a picture has been taken down, an older build won't open it.
+
 ## What's proved
 **The door**
 - The names `help` and `quit` are never signed. What the door replies to them, and that they cost none of an address's names, are only tested.
@@ -43,23 +50,30 @@ Each character of the wall is 18 tiles, so many pictures can pass through it. A 
 
 **Hanging**
 - A hung picture is stored under the next number, with its artist's name, title, drawing, spot and moment, and at their column and row if they gave those. It lists exactly one tile for each dot, each of those glints from its spot at its moment, and its blanks are reserved.
-- A dot shares a tile that already glints for it, and otherwise takes one. No other tile is taken, so a picture adds no glint to its own blanks, and nothing changes outside its rectangle.
+- A dot shares a tile that already glints for it, and otherwise takes its cell's first free one. No other tile is taken, so a picture adds no glint to its own blanks, and nothing changes outside its rectangle.
 - Below 1,000 pictures, a drawing that's been given a place is only refused there if one of its dots has no tile to share, and is in a cell that's full or where a tile aimed for it would light an earlier blank. A refusal leaves the wall exactly as it was.
 - Reading a drawing and a command, that the server picks the best place, and that a preview's verdict agrees with `hang`, are only tested. So are the other reasons to turn a drawing away: the quota, the wall's edge and a failed save.
 
+**Taking down**
+- A picture comes down just when it's up, and its artist or the keeper asks. A refusal changes nothing. That the server passes the right visitor and keeper is only tested.
+- Its tiles that no remaining picture uses lie flat, and those are the ones that are counted as freed. Its blanks that no remaining picture has are released, and its finds go. Every other tile, blank, picture and find stays as it was.
+- The replies' wording, the drawing coming back, the quota, and that a removal is only confirmed once it's saved, are only tested.
+
 **Every change that the server saves**
-- None turns a claimed tile, darkens a dot, or lights or gives up a reserved blank.
-- None alters or removes a picture, a find or a name's key.
-- A new wall has all of its pictures whole, as under Hanging, and each change keeps that so. Nothing checks it of a saved wall as it's loaded, though the store refuses a file that's damaged.
+- Either it turns no claimed tile, darkens no dot, and lights or gives up no reserved blank, or it takes one picture off the wall and gives back just what that one alone used.
+- None alters a picture, a find or a name's key. None removes a key, more than one picture, or a find of a picture that's still up. No number is given twice.
+- A new wall has all of its pictures whole, as under Hanging. It has no tilted tile, reserved blank or find that doesn't belong to a picture that's up. Each change keeps all that so. Nothing checks it of a saved wall as it's loaded, though the store refuses a file that's damaged.
 
 **Finding**
 - Whoever looks from a picture's spot at its moment finds it, unless they drew it or have found it already. Nobody finds one from more than a pace away. Saving the find is only tested.
+- A look finds and glimpses only pictures that are up. Telling a hunter that theirs is down, and a picture that comes down while a look is being saved, are only tested.
 
 **Titles**
 - A picture's caption in the list or a find, its clue and its glimpse each have just two double quotes, whatever its title. That the title is between them, and changes nothing else that's sent, is only tested.
 
 **Secrets** (src/secrecy.stet). These whole replies are the same wherever and whenever the pictures that you haven't found are meant to be seen:
-- The list.
+- The list, and the reply to `remove N`, even for the keeper.
+- The counts in the reply to `remove N yes`, or its refusal, if the pictures have the same tiles.
 - A look, with its clue and glimpses, if the pictures have the same tiles and the same ones glint. The two exceptions are the band of the spot that you're hunting, and whether a picture that's nine tenths lit is within a pace.
 - A preview, and the reply to `hang`, including a refusal, if the same cells glint and the same cells could take a dot.
 
@@ -70,16 +84,18 @@ That doesn't make a vantage impossible to work out. The tiles and their reserved
 The proofs take the store's tables on trust, and most say nothing of a call that panics.
 
 ## What's checked at run time
-No change is saved that turns a claimed tile, gives up or lights a reserved blank, or alters or removes a picture, a find or a name's key. So these hold even in a build that wasn't proved.
+No change is saved that turns a claimed tile, lights a reserved blank, alters a picture, a find or a name's key, removes a key or gives a number twice. Nor is one that loses a picture, a find, a tile or a blank, apart from one picture that's counted as taken down, and what it alone had. So these hold even in a build that wasn't proved.
 
 ## What's only tested
 - The optics agree with a separate model in meters and degrees.
-- Confirmed pictures and finds survive crashes, power failures and a bad disk. Names survive a power failure. A name, a picture or a find that can't be saved isn't confirmed.
+- Hanging and taking down, in any order, agree with a plain model that keeps only the pictures that are up.
+- Confirmed pictures, finds and removals survive crashes, power failures and a bad disk. Names survive a power failure. A name, a picture, a find or a removal that can't be saved isn't confirmed. An emptied wall stays empty.
 - The running server sends a visitor the same bytes for two hiding places, in one script of commands. Other users of the machine can't read the saved wall.
 - The edges of a clue's bands, of both quotas as they refill, and of the limits on a line's length and on idle time.
-- Races between players, names and keys, placing, a preview's marks, the map and the commands.
-- The built server with 100,000 names, in slow/full_book.py, which is run by hand.
+- Races between players, names and keys, placing, a preview's marks, the list's pages, the keeper's option, the map and the commands.
+- The built server with 100,000 names, in slow/full_book.py, which is run by hand. Taking down a picture that they've all found holds up the server for about a quarter of a second.
 - The built server with over a million finds. Each million takes about 25 MB of memory.
 - The built server with 1,000 pictures and 200 visitors. A look then takes 5 to 20 ms, depending on the machine, so some 50 to 200 visitors can `watch` at once before the frames come late.
+- The built server as a wall of 1,000 is emptied. A removal then takes about as long as a look.
 - Clients that never read their replies don't use up the server's memory.
 - Addresses take turns. With 800 connections from one address watching, a visitor from another still gets each moment on time.
