@@ -1,7 +1,13 @@
 # Notes
 
 ## Open questions
-None.
+- **May `finders N` show its times to a visitor who hasn't found picture N?** The ticket gives
+  everyone the time to the second. But a moment is the clock's second hand, so a find by the
+  attendant's flame at 09:38:10 says "moment 10", which rule 6 forbids. The rule is kept: such a
+  visitor sees who found it and in what order, as `Found by cy at a hidden time.` The artist and the
+  finders see the times. Dropping just the seconds would still narrow the moment down, since "09:38",
+  read at 09:38:03, leaves only four, and so would a date just after midnight. To show the times to
+  everyone, rule 6 would have to give up the moment.
 
 ## Rules that must always hold
 1. A tile glints for me only when its tilt reflects a flame toward me.
@@ -11,7 +17,8 @@ None.
 5. A picture that I was told is hung, or that I found, is still so after a crash, unless that
    picture has been taken down.
 6. Nobody is told my picture's spot and moment until they have found it.
-   - A visitor who hasn't may learn its number, title, artist, number of dots and number of finders.
+   - A visitor who hasn't may learn its number, title, artist, number of dots and number of finders,
+     and the names of the first ten in order. They're never told the time of a find.
    - From a look, they learn how many of its tiles glint and which band its spot is in, if they're
      hunting it, and otherwise only whether it's a glimpse or a find. Each look gives the time.
    - The tiles are no secret. Anyone may learn which cells glint from any spot by any flame, and,
@@ -30,6 +37,9 @@ None.
     down after a crash.
 12. No picture is renumbered, and no number is given twice.
 13. Once a picture is down, nobody glimpses or finds it, and its spot and moment aren't announced.
+14. The finders that are shown are that picture's earliest, each once. With the "more", they add up
+    to the count in its first line.
+15. Asking for the finders changes nothing. It's no look, it finds nothing, and it doesn't end a hunt.
 
 ## Other rules
 - The moment is the second hand of the server's clock.
@@ -58,7 +68,11 @@ None.
   only once that's saved.
 - `list FROM` shows the first 20 pictures that are up from that number on. "You have found" counts
   only pictures that are up. A number too large for 64 bits is a bad number.
-- The keeper's name may be given in any case. Being the keeper shows no spot, moment or drawing.
+- A find's time is the server's clock as its save begins, and seeing the picture again doesn't move
+  it. If the clock is set back, finders go by the times that were saved.
+- The count in `And 1001 more.` has no commas.
+- The keeper's name may be given in any case. Being the keeper shows no spot, moment, drawing or time
+  of a find.
 - A new wall begins with six pictures by `the-founder`, a name that nobody can take. An emptied wall
   stays empty.
 - A name is 1 to 16 of a-z, 0-9, - and _, in any case. A lost key can't be replaced, and keys travel
