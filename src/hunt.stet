@@ -1,5 +1,5 @@
 // Who has found which picture, and what a hunter may be told about the rest.
-part hunt_secrets
+part finders, hunt_secrets
 
 import server/store
 import ./guests { Name }
