@@ -1,6 +1,7 @@
 // Who has found which picture, and what a hunter may be told about the rest.
 part finders, hunt_secrets
 
+import time
 import server/store
 import ./guests { Name }
 import ./hall { Spot }

@@ -1,10 +1,11 @@
 // These tests run the real main on a simulated network, disk and clock.
 import tasks
+import time
 import server/rules
 import server/saved_state
 import server/scenarios {
-  checkpoint, close, power_loss, send_sigterm, set_disk_fault, start, stored_rows, wait,
-  write_bytes, write_bytes_until,
+  checkpoint, close, kill, move_clock, power_loss, send_sigterm, set_disk_fault, start, stored_rows,
+  wait, write_bytes, write_bytes_until,
 }
 import ./founders
 import ./guests { Name }
@@ -1246,5 +1247,150 @@ test "an emptied wall stays empty, and taking down neither costs quota nor gives
     }
 
     expect hang("again", "#", "H7 10").contains("Hung as picture 8,")
+  })
+}
+
+// ## Finders
+
+const nobody = "Nobody has found it yet.\n> "
+
+fn set_clock(time_of_day: Str) {
+  move_clock((time.parse("2027-01-07T{time_of_day}Z") else panic("not a time")) - Clock.now())
+}
+
+fn found_by(name: Str, time_of_day: Str) -> Text {
+  "Found by {name} on 2027-01-07 at {time_of_day} UTC.\n"
+}
+
+fn candle_line(finders: Str) -> Text {
+  "1. \"A candle\" by the-founder: M13 at moment 40 ({finders})\n"
+}
+
+test "a new picture has no finders, and its line is as each visitor's list has it" {
+  with_server(() => {
+    _ = hang_the_heart()
+    _ = enter("bo")
+    expect send("ann", "finders 7")
+      == "7. \"A heart\" by ann: H7 at moment 10 (0 finders)\n{nobody}"
+    expect send("bo", "finders 7") == "7. \"A heart\" by ann: hidden (0 finders)\n{nobody}"
+  })
+}
+
+test "finders come with the times of their finds, which no second sight or restart changes" {
+  with_server(() => {
+    passes = [hang_the_heart(), enter("bo"), enter("cy")]
+    set_clock("09:37:40")
+    _ = send("cy", "snuff\ngo H7")
+    expect send_and_wait("cy", "wait 10").contains("You found 7.")
+    set_clock("09:38:25")
+    expect send("bo", "go M2\ndrop\ngo H7").contains("You found 7.")
+
+    reply = "7. \"A heart\" by ann: H7 at moment 10 (2 finders)\n"
+      + "Found by cy on 2027-01-07 at 09:38:10 UTC.\n"
+      + "Found by bo on 2027-01-07 at 09:38:25 UTC.\n> "
+    for name in ["ann", "bo", "cy"] { expect send(name, "finders 7") == reply }
+
+    expect send_and_wait("cy", "wait 10").contains("#######")
+    for name in ["ann", "bo", "cy"] { expect send(name, "finders 7") == reply }
+
+    kill()
+    start([])
+    for pass in passes {
+      _ = send(pass, pass)
+      expect send(pass, "finders 7") == reply
+    }
+  })
+}
+
+test "the first ten finders are shown, and the rest are counted" {
+  with_server(() => {
+    var first_ten = ""
+    for order, name in "l k j i h g f e d c".words().list() {
+      time_of_day = "09:00:{(order * 2).zero_pad(2)}"
+      set_clock(time_of_day)
+      _ = enter(name)
+      first_ten.add(found_by(name, time_of_day))
+    }
+
+    expect send("l", "finders 1") == "{candle_line("10 finders")}{first_ten}> "
+    set_clock("09:00:20")
+    _ = enter("b")
+    expect send("l", "finders 1") == "{candle_line("11 finders")}{first_ten}And 1 more.\n> "
+    set_clock("09:00:22")
+    _ = enter("a")
+    expect send("l", "finders 1") == "{candle_line("12 finders")}{first_ten}And 2 more.\n> "
+  })
+}
+
+test "a find's fraction of a second is dropped, and finds in one second go by name" {
+  with_server(() => {
+    for (name, at) in [("zed", "09:00:05.1"), ("amy", "09:00:05.7"), ("abe", "09:00:06.2")] {
+      set_clock(at)
+      _ = enter(name)
+    }
+
+    lines = found_by("amy", "09:00:05") + found_by("zed", "09:00:05") + found_by("abe", "09:00:06")
+    expect send("zed", "finders 1") == "{candle_line("3 finders")}{lines}> "
+  })
+}
+
+test "a picture that's down has no finders to show, and starts afresh if it's hung again" {
+  with_server(() => {
+    _ = hang_the_heart()
+    _ = enter("bo")
+    expect send("bo", "go M2\ndrop\ngo H7").contains("You found 7.")
+    expect send("ann", "remove 7 yes").starts_with("Picture 7 is down.")
+    for name in ["ann", "bo"] { expect send(name, "finders 7") == no_such_picture }
+    expect send("ann", "hang H7 10").contains("Hung as picture 8,")
+    expect send("ann", "finders 8")
+      == "8. \"A heart\" by ann: H7 at moment 10 (0 finders)\n{nobody}"
+  })
+}
+
+test "finders takes just one number, of a picture that's up, and help lists it" {
+  with_server(() => {
+    _ = enter("ann")
+    for line in ["finders 0", "finders x"] {
+      expect send("ann", line) == "A picture's number is 1 or more.\n> "
+    }
+
+    for line in ["finders 1001", "finders {Int.max_value()}"] {
+      expect send("ann", line) == no_such_picture
+    }
+
+    for line in ["finders", "finders 1 2"] {
+      expect send("ann", line) == "I don't follow. Type help.\n> "
+    }
+
+    expect send("ann", "help").contains("\nfinders NUMBER ")
+  })
+}
+
+test "asking for the finders is no look, and doesn't end a hunt" {
+  with_server(() => {
+    set_clock("09:00:00")
+    _ = enter("bo")
+    _ = send("bo", "hunt 2")
+    expect send("bo", "FINDERS 1") == "{candle_line("1 finder")}{found_by("bo", "09:00:00")}> "
+    expect send("bo", "finders 2").ends_with(nobody)
+    expect send("bo", "look").contains(`Hunting "The moon"`)
+  })
+}
+
+test "a visitor who hasn't found a picture is told who has, but no time, until he finds it" {
+  with_server(() => {
+    (ann, bo) = (hang_the_heart(), enter("bo"))
+    restart(each(List<Str>(), ["--keeper", "bo"]))
+    for (connection, pass) in [("artist", ann), ("hunter", bo)] { _ = send(connection, pass) }
+    _ = enter("cy")
+    set_clock("09:37:40")
+    _ = send("cy", "snuff\ngo H7")
+    _ = send_and_wait("cy", "wait 10")
+    expect send("hunter", "finders 7")
+      == "7. \"A heart\" by ann: hidden (1 finder)\nFound by cy at a hidden time.\n> "
+    expect send("artist", "finders 7").ends_with("{found_by("cy", "09:38:10")}> ")
+
+    _ = send("hunter", "go M2\ndrop\ngo H7")
+    expect send("hunter", "finders 7").contains(found_by("cy", "09:38:10"))
   })
 }

@@ -19,6 +19,7 @@ pub type Command =
   | watch
   | wait(Second)
   | list(first: Int)
+  | finders(number: Int)
   | hunt(number: Int?)
   | draw(Text)
   | preview(Placement)
@@ -55,6 +56,7 @@ pub const help = """
   watch                                stand and watch for one circuit (Enter stops it)
   wait MOMENT                          look when the circuit reaches a moment, from 0 to 59
   list [FROM]                          see which pictures are hidden here
+  finders NUMBER                       see who found that picture first
   hunt [NUMBER]                        feel warmer as you near that picture's spot, or stop
   draw TITLE                           type a drawing in # and . and finish with: end
   preview SPOT MOMENT [COLUMN ROW]     try your drawing, as seen from that spot at that moment
@@ -80,6 +82,7 @@ pub fn parse(line: Str) -> Command {
     ["wait", second] => :wait(parse_second(second))
     ["list"] => :list(1)
     ["list", first] => :list(parse_picture(first))
+    ["finders", number] => :finders(parse_picture(number))
     ["hunt"] => :hunt(none)
     ["hunt", number] => :hunt(parse_picture(number))
     ["draw", ..] => :draw(line.trim()["draw".size..].trim())
@@ -153,7 +156,7 @@ expect parse(each("remove", "remove 7 no", "remove 7 y", "remove 7 yes no")) fai
 expect parse("list 1001") == :list(1_001) and parse("hunt 1001") == :hunt(1_001)
 
 expect parse(
-  "{each("list", "hunt", "remove")} {each("0", "-1", "x", "1.5", "9223372036854775808")}"
+  "{each("list", "finders", "hunt", "remove")} {each("0", "-1", "x", "1.5", "9223372036854775808")}"
 ) fails Complaint { text: "A picture's number is 1 or more." }
 
 expect parse_title(each("", "\u{1b}[2J", "x".repeat(41))) fails Complaint { .. }

@@ -55,6 +55,11 @@ pub fn Visit.run(edit self, edit connection: listener.Connection, command: Comma
       saved = database.state()
       saved.finds.list(saved.wall, @name, first)
     }
+    :finders(number) => {
+      saved = database.state()
+      saved.finds.finders(saved.wall, @name, number)
+        else fail Complaint { text: protocol.no_such_picture }
+    }
     :hunt(number) => @hunt(number)
     :draw(title) => @draw(edit connection, title)
     :preview(placement) => studio.preview(database.state().wall, @current_sketch(), placement)
