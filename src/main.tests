@@ -1394,3 +1394,86 @@ test "a visitor who hasn't found a picture is told who has, but no time, until h
     expect send("hunter", "finders 7").contains(found_by("cy", "09:38:10"))
   })
 }
+
+// What Bo is told of picture 7 once Cy has waited for its moment.
+fn finders_for_bo(second: Int) -> Text {
+  var reply = ""
+  with_server(() => {
+    _ = hang_the_heart("H7 {second}")
+    for name in ["bo", "cy"] { _ = enter(name) }
+    set_clock("23:59:40")
+    _ = send("cy", "snuff\ngo H7")
+    expect send_and_wait("cy", "wait {second}").contains("You found 7.")
+    reply = send("bo", "finders 7")
+  })
+
+  reply
+}
+
+test "the finders read the same for two hidden moments, even on either side of midnight" {
+  expect finders_for_bo(10) == finders_for_bo(50)
+}
+
+test "asking for the finders finds nothing and saves nothing, even where a look would" {
+  with_server(() => {
+    _ = enter("bo")
+    _ = send("bo", "go M2\ndrop\ngo H7")
+    _ = hang_the_heart()
+    finds = stored_rows("finds.finds")
+    set_clock("09:38:10")
+    expect send("bo", "finders 7") == "7. \"A heart\" by ann: hidden (0 finders)\n{nobody}"
+    expect stored_rows("finds.finds") == finds
+    expect send("bo", "look").contains("You found 7.")
+  })
+}
+
+test "finds that were already saved are shown with their own dates and times" {
+  with_saved_wall(
+    saved => {
+      for (name, at) in [("al", "2026-12-31T23:59:59.999Z"), ("zo", "2024-02-29T00:00:00Z")] {
+        add_guest(edit saved, name)
+        finder = Name.of(name) else panic("not a name")
+        saved.finds.record(1, finder, time.parse(at) else panic("not a time"))
+      }
+    },
+    () => {
+      _ = send("al", "al key-of-al")
+      expect send("al", "finders 1")
+        == candle_line("2 finders")
+          + "Found by zo on 2024-02-29 at 00:00:00 UTC.\n"
+          + "Found by al on 2026-12-31 at 23:59:59 UTC.\n> "
+    },
+  )
+}
+
+test "a finder isn't shown until the find is on the disk" {
+  with_server(() => {
+    _ = send("twin", stalk_the_moon())
+    set_disk_fault(:slow(5s))
+    begin("ann", "go F6")
+    expect send("twin", "finders 2").ends_with("hidden (0 finders)\n{nobody}")
+    expect reply_on("ann").contains("You found 2.")
+    expect send("twin", "finders 2").contains("(1 finder)\nFound by ann on ")
+  })
+}
+
+test "while hunters race and the picture comes down, the finders add up to the count" {
+  with_server(() => {
+    _ = send("twin", hang_the_heart())
+    for name in ["bo", "cy"] {
+      _ = enter(name)
+      _ = send(name, "go M2\ndrop")
+    }
+
+    asking = "finders 7\n".repeat(6).trim()
+    lines = [("bo", "go H7"), ("cy", "go H7"), ("twin", asking), ("ann", "list\nremove 7 yes")]
+    replies = simulate(only: [], () => tasks.map(lines, ((name, line)) => send(name, line)))
+    answers = replies[2].split_text("> ").list()
+    expect answers.size == 7
+    for answer in answers[..6] {
+      shown = answer.count("Found by bo ") + answer.count("Found by cy ")
+      expect "{answer}> " == no_such_picture
+        or answer.contains("({shown.with_noun("finder", "finders")})\n")
+    }
+  })
+}
