@@ -1,6 +1,7 @@
 #!/usr/bin/env python3
 """The built server signs 100,000 names, counting the founder's, and no more after a restart.
-Then the keeper takes down the picture that they all found on coming in.
+Then the keeper asks who was first to the picture that they all found on coming in, and takes it
+down.
 
 It takes about a minute, so the gate leaves it out. Run it in an empty folder, with the built
 program in PROGRAM and a free port in PORT.
@@ -46,6 +47,13 @@ try:
     assert all_replies("late") == FULL
     keeper = Player(name_and_key)
     assert "Welcome back, first." in keeper.welcome
+
+    began = time.monotonic()
+    replies = {keeper.ask("finders 1") for _ in range(100)}
+    print(f"finders with 99,999 finds: {(time.monotonic() - began) * 10:.1f} ms each")
+    (lines,) = [reply.splitlines() for reply in replies]
+    assert lines[0].endswith("(99,999 finders)") and lines[1].startswith("Found by first on ")
+    assert lines[11:] == ["And 99989 more.", "> "]
 
     assert "(99,999 finders)" in keeper.ask("remove 1")
     began = time.monotonic()

@@ -1,5 +1,8 @@
 #!/usr/bin/env python3
-"""A million finds by other people don't stop a newcomer from finding a picture."""
+"""A million finds by other people don't stop a newcomer from finding a picture, or from
+seeing who found it first."""
+import re
+
 from hall import Player, start_server
 
 server = start_server()
@@ -18,5 +21,10 @@ try:
     server = start_server()
     newcomer = Player("newcomer")
     assert "M13 at moment 40 (1,011 finders)\nYou have found 995 of" in newcomer.ask("list 1000")
+
+    first, *lines, more, _ = newcomer.ask("finders 1000").split("\n")
+    assert first.endswith("(1,011 finders)") and more == "And 1001 more."
+    shown = [re.fullmatch(r"Found by (\S+) on (.*) UTC\.", line).group(2, 1) for line in lines]
+    assert len(set(shown)) == 10 and shown == sorted(shown), shown
 finally:
     server.kill()
