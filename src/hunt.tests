@@ -179,7 +179,7 @@ test "the earliest finders are those of a plain model that sorts them all" (
     }
 
     all.sort()
-    shown = finds.earliest(number).map(finder => (finder.at.seconds(), copy finder.name))
+    shown = finds.earliest(number).map(finder => (finder.second, copy finder.name))
     expect shown == all.first_items(10)
   }
 }

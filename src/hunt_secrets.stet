@@ -58,6 +58,22 @@ proof fn entries_agree(one: Wall, other: Wall, finds: Finds, name: Name, numbers
   }
 }
 
+// Whether a picture has as many finders in both, and the same earliest in the same order.
+pub spec fn have_same_finders(one: Finds, other: Finds, number: Int) -> Bool {
+  (a, b) = (one.earliest(number), other.earliest(number))
+  one.finds.count_in(:under(number)) == other.finds.count_in(:under(number))
+    and a.size == b.size
+    and every at in 0..a.size { a[at].name == b[at].name }
+}
+
+pub proof fn hidden_lines_agree(one: Finds, other: Finds, number: Int) {
+  require have_same_finders(one, other, number)
+  claim if finder_lines(one.earliest(number), false) returns a
+      and finder_lines(other.earliest(number), false) returns b {
+    a == b
+  }
+}
+
 pub proof fn sightings_agree(one: Wall, other: Wall, finds: Finds, name: Name, sight: View) {
   require differ_only_in_secrets(one, other, finds, name)
   require are_equally_near(one, other, sight)

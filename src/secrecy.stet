@@ -28,6 +28,33 @@ pub proof fn list_keeps_secrets(one: Wall, other: Wall, finds: Finds, name: Name
   hunt.lists_agree(one, other, finds, name, first)
 }
 
+// Nor do a picture's finders. The time of a find can be the picture's moment, so the finds may
+// differ too, in all but how many there are and who the first ten were.
+pub proof fn finders_keep_secrets(
+  one: Wall,
+  other: Wall,
+  finds: Finds,
+  other_finds: Finds,
+  name: Name,
+  number: Int,
+) {
+  require differ_only_in_secrets(one, other, finds, name)
+  require one.pictures.row(number) is some(picture)
+    and finds.hides(name, number, picture)
+    and other_finds.hides(name, number, picture)
+  require hunt.have_same_finders(finds, other_finds, number)
+  claim if finds.finders(one, name, number) returns reply
+      and other_finds.finders(other, name, number) returns other_reply {
+    reply == other_reply
+  }
+
+  hunt.hidden_lines_agree(finds, other_finds, number)
+  prove if finds.entry(one, name, number) returns line
+      and other_finds.entry(other, name, number) returns other_line {
+    line == other_line
+  }
+}
+
 // Beyond which tiles glint, a look, with its clue and its glimpses, tells nothing about a hidden
 // moment. Of a hidden spot, it tells only the band of the one that's being hunted, and whether a
 // picture that's in sight is within a pace.

@@ -1,6 +1,7 @@
 // One player's time in the hall, and what each command does.
 import server/listener
 import server/rules
+import server/saved_state
 import ./crowd { Figure, Presence }
 import ./drawing
 import ./floor_plan
@@ -36,6 +37,11 @@ pub fn Visit.new(name: Name, quota: Quota, keeper: Name?) -> Visit {
 
 // Returns the reply.
 pub fn Visit.run(edit self, edit connection: listener.Connection, command: Command) -> Text {
+  // Asking for the finders saves nothing, and leaves the visitor and their hunt as they were.
+  claim if command is :finders(_) {
+    identical(self, old self) and saved_state.Database.change never called
+  }
+
   match command {
     :help => protocol.help
     :quit => "Good night, {@name}.\n"
