@@ -7,7 +7,8 @@
   visitor sees who found it and in what order, as `Found by cy at a hidden time.` The artist and the
   finders see the times. Dropping just the seconds would still narrow the moment down, since "09:38",
   read at 09:38:03, leaves only four, and so would a date just after midnight. To show the times to
-  everyone, rule 6 would have to give up the moment.
+  everyone, rule 6 would have to give up the moment. The names are shown to all, as the ticket asks,
+  though the map may show a new finder still standing near the spot.
 
 ## Rules that must always hold
 1. A tile glints for me only when its tilt reflects a flame toward me.

@@ -16,6 +16,14 @@ Type a name, and keep the key that you're given if you want to come back as the 
     go F6
     watch
 
+**To see who found a picture,** type `finders 7`. After its line from the list come its first ten finders, earliest first, and a count of any others. Finds in the same second go by name.
+
+    7. "A heart" by ann: H7 at moment 10 (2 finders)
+    Found by cy on 2027-01-07 at 09:38:10 UTC.
+    Found by bo on 2027-01-07 at 09:38:25 UTC.
+
+The time of a find can give a picture's moment away, as `cy`'s does here. So only its artist and its finders see the times. Everyone else gets the same names in the same order, as in `Found by cy at a hidden time.`
+
 **To hide a picture,** draw it, up to 24 wide and 12 tall, and choose a spot and a moment from 0 to 59. The server picks the part of the wall, unless you add a column and a row.
 
     draw A heart
@@ -68,11 +76,16 @@ A wall that was saved before there was a `remove` opens as it is. Once a picture
 - Whoever looks from a picture's spot at its moment finds it, unless they drew it or have found it already. Nobody finds one from more than a pace away. Saving the find is only tested.
 - A look finds and glimpses only pictures that are up. Telling a hunter that theirs is down, and a picture that comes down while a look is being saved, are only tested.
 
+**Finders**
+- The finders that are shown are that picture's ten earliest, or all of them if there are fewer. Each comes once, in order of second and then name, and the "more" is the rest of its finds. The wording of a finder's line, with its date and time, and of the count in the first line, are only tested.
+- Asking saves nothing, and leaves your spot, candle, drawing and hunt as they were. Reading the command is only tested.
+
 **Titles**
 - A picture's caption in the list or a find, its clue and its glimpse each have just two double quotes, whatever its title. That the title is between them, and changes nothing else that's sent, is only tested.
 
 **Secrets** (src/secrecy.stet). These whole replies are the same wherever and whenever the pictures that you haven't found are meant to be seen:
 - The list, and the reply to `remove N`, even for the keeper.
+- The reply to `finders N` for such a picture, whenever it was found, if it has as many finders and the same first ten in the same order.
 - The counts in the reply to `remove N yes`, or its refusal, if the pictures have the same tiles.
 - A look, with its clue and glimpses, if the pictures have the same tiles and the same ones glint. The two exceptions are the band of the spot that you're hunting, and whether a picture that's nine tenths lit is within a pace.
 - A preview, and the reply to `hang`, including a refusal, if the same cells glint and the same cells could take a dot.
@@ -93,7 +106,7 @@ No change is saved that turns a claimed tile, lights a reserved blank, alters a 
 - The running server sends a visitor the same bytes for two hiding places, in one script of commands. Other users of the machine can't read the saved wall.
 - The edges of a clue's bands, of both quotas as they refill, and of the limits on a line's length and on idle time.
 - Races between players, names and keys, placing, a preview's marks, the list's pages, the keeper's option, the map and the commands.
-- The built server with 100,000 names, in slow/full_book.py, which is run by hand. Taking down a picture that they've all found holds up the server for about a quarter of a second.
+- The built server with 100,000 names, in slow/full_book.py, which is run by hand. For a picture that they've all found, `finders` takes about as long as a look. Taking it down holds up the server for about a quarter of a second.
 - The built server with over a million finds. Each million takes about 25 MB of memory.
 - The built server with 1,000 pictures and 200 visitors. A look then takes 5 to 20 ms, depending on the machine, so some 50 to 200 visitors can `watch` at once before the frames come late.
 - The built server as a wall of 1,000 is emptied. A removal then takes about as long as a look.
