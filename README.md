@@ -47,54 +47,65 @@ Each character of the wall is 18 tiles, so many pictures can pass through it. A 
 A wall that was saved before there was a `remove` opens as it is. Once a picture has been taken down, an older build won't open it.
 
 ## What's proved
+A *dot* is a `#` in a drawing, and a *blank* is any other cell of its rectangle. Hanging a picture *reserves* its blanks: a dark one has to stay dark, as seen from the picture's spot by the attendant's flame at its moment. Candles may still light it.
+
+The proofs are about the wall and the replies that are worked out from it. **The code around them is only tested:** reading a command or a drawing, reading the clock, keeping track of who is asking and where they and their candle are, and confirming a change only once it's saved. The proofs also take the store's tables on trust, and most say nothing of a call that panics.
+
 **The door**
 - The names `help` and `quit` are never signed. What the door replies to them, and that they cost none of an address's names, are only tested.
-- The guest book takes a free name just when it has fewer than 100,000. Saving the name, and telling a newcomer that the book is full, are only tested.
+- The guest book takes a free name just when it has fewer than 100,000. Checking a key, and telling a newcomer that the book is full, are only tested.
 
 **Glints**
-- A look marks a cell just when one of its tiles reflects a flame to within 5 degrees of your eye, by the law of reflection. The attendant's mark comes first, then yours, then another visitor's. Which visitors' candles count, and reading the clock, are only tested.
-- An aimed tile always glints, and an unclaimed one, which lies flat, never does. That's for every tile, eye and flame.
+- A look marks a cell just when one of its tiles reflects a flame to within 5 degrees of your eye. If several flames light a cell, the attendant's mark wins, then yours. Which other visitors' candles count is only tested.
+- Any tile can be aimed for any eye and flame, and then glints for them. A free tile lies flat, and never glints.
 - The attendant moves one pace each second, and the circuit closes.
 
 **Hanging**
-- A hung picture is stored under the next number, with its artist's name, title, drawing, spot and moment, and at their column and row if they gave those. It lists exactly one tile for each dot, each of those glints from its spot at its moment, and its blanks are reserved.
+- A hung picture is stored under the next number, with its artist's name, title, drawing, spot and moment, and at their column and row if they gave those. Each dot has one tile, which glints from that spot at that moment, and each blank is reserved.
 - A dot shares a tile that already glints for it, and otherwise takes its cell's first free one. No other tile is taken, so a picture adds no glint to its own blanks, and nothing changes outside its rectangle.
-- Below 1,000 pictures, a drawing that's been given a place is only refused there if one of its dots has no tile to share, and is in a cell that's full or where a tile aimed for it would light an earlier blank. A refusal leaves the wall exactly as it was.
-- Reading a drawing and a command, that the server picks the best place, and that a preview's verdict agrees with `hang`, are only tested. So are the other reasons to turn a drawing away: the quota, the wall's edge and a failed save.
+- Below 1,000 pictures, a drawing is only refused at its place if one of its dots can't get a tile. That means there's none to share, and either the cell is full or its first free tile would light an earlier blank. A refusal leaves the wall exactly as it was.
+- That the server picks the best place, and that a preview's verdict agrees with `hang`, are only tested. So are the other reasons to turn a drawing away: the quota, the wall's edge and a failed save.
 
 **Taking down**
-- A picture comes down just when it's up, and its artist or the keeper asks. A refusal changes nothing. That the server passes the right visitor and keeper is only tested.
-- Its tiles that no remaining picture uses lie flat, and those are the ones that are counted as freed. Its blanks that no remaining picture has are released, and its finds go. Every other tile, blank, picture and find stays as it was.
-- The replies' wording, the drawing coming back, the quota, and that a removal is only confirmed once it's saved, are only tested.
+- A picture comes down just when it's up, and its artist or the keeper asks. A refusal changes nothing.
+- Its finds go, and so do the tilts and reserved blanks that no remaining picture needs. Just those tiles are counted as freed. Every other tile, blank, picture and find stays as it was.
+- The replies' wording, the drawing coming back and the quota are only tested.
 
 **Every change that the server saves**
-- Either it turns no claimed tile, darkens no dot, and lights or gives up no reserved blank, or it takes one picture off the wall and gives back just what that one alone used.
-- None alters a picture, a find or a name's key. None removes a key, more than one picture, or a find of a picture that's still up. No number is given twice.
-- A new wall has all of its pictures whole, as under Hanging. It has no tilted tile, reserved blank or find that doesn't belong to a picture that's up. Each change keeps all that so. Nothing checks it of a saved wall as it's loaded, though the store refuses a file that's damaged.
+- Taking a picture down gives back just what that one alone used. No other change turns a claimed tile, darkens a dot, gives up a reserved blank or lights a dark one.
+- A blank isn't always dark, though. An earlier picture's tile may already glint in it. A later picture may then share that tile, and keep it lit after the earlier one is down.
+- No change alters a picture, a find or a name's key. None removes a key, more than one picture, or a find of a picture that's still up. No number is given twice.
+- Every picture that's up keeps all of its dots and reserved blanks. Every tilted tile, reserved blank and find belongs to a picture that's up.
+- That last rule holds for a new wall, and each change keeps it so, but nothing checks it as a saved wall is loaded. The store refuses most damaged files. But **a file that was cut short after a crash may open without its latest pictures, finds and names.**
 
 **Finding**
-- Whoever looks from a picture's spot at its moment finds it, unless they drew it or have found it already. Nobody finds one from more than a pace away. Saving the find is only tested.
-- A look finds and glimpses only pictures that are up. Telling a hunter that theirs is down, and a picture that comes down while a look is being saved, are only tested.
+- Whoever looks from a picture's spot at its moment finds it, unless they drew it or have found it already. Nobody finds one from more than a pace away. Saving the find, with its time, is only tested.
+- A look finds and glimpses only pictures that are up. Telling a hunter that theirs is down, and a picture that comes down while a find is being saved, are only tested.
 
 **Finders**
-- The finders that are shown are that picture's ten earliest, or all of them if there are fewer. Each comes once, in order of second and then name, and the "more" is the rest of its finds. The wording of a finder's line, with its date and time, and of the count in the first line, are only tested.
-- Asking saves nothing, and leaves your spot, candle, drawing and hunt as they were. Reading the command is only tested.
+- `finders` picks that picture's ten earliest finders, or all of them if there are fewer. It picks each once, in order of second and then name, and the "more" counts the rest.
+- Printing them is only tested: that each gets one line, in that order, with the right date and time. So is the count in the first line.
+- Asking saves nothing, and leaves your spot, candle, drawing and hunt as they were.
 
 **Titles**
-- A picture's caption in the list or a find, its clue and its glimpse each have just two double quotes, whatever its title. That the title is between them, and changes nothing else that's sent, is only tested.
+- A title can't add double quotes to a line of the list, a find, a clue or a glimpse: each picture there gets just two. That the title is between them, and changes nothing else that's sent, is only tested.
 
-**Secrets** (src/secrecy.stet). These whole replies are the same wherever and whenever the pictures that you haven't found are meant to be seen:
+**Secrets** (src/secrecy.stet)
+
+Which tiles a picture uses is no secret. Beyond that, no single one of these replies gives away the spot or moment of a picture that you haven't found, apart from what's said here:
 - The list, and the reply to `remove N`, even for the keeper.
-- The reply to `finders N` for such a picture, whenever it was found, if it has as many finders and the same first ten in the same order.
-- The counts in the reply to `remove N yes`, or its refusal, if the pictures have the same tiles.
-- A look, with its clue and glimpses, if the pictures have the same tiles and the same ones glint. The two exceptions are the band of the spot that you're hunting, and whether a picture that's nine tenths lit is within a pace.
-- A preview, and the reply to `hang`, including a refusal, if the same cells glint and the same cells could take a dot.
+- The counts in the reply to `remove N yes`, or its refusal.
+- The reply to `finders N`. Of the finds, it tells only how many there are and the first ten names in order, and no time.
+- A look, with its clue and glimpses. It tells which tiles glint, how warm you are if you're hunting, and whether a picture that's nine tenths lit is within a pace.
+- A preview, and the reply to `hang`, including a refusal. They tell which cells glint and which could take a dot, from the spot and moment that you gave.
 
-The place that the server picks for a picture depends on its spot and moment only through which cells glint or could take a dot.
+When the server picks a picture's place on the wall, the spot and moment matter only through which cells glint or could take a dot.
 
-That doesn't make a vantage impossible to work out. The tiles and their reserved blanks show in a look or a preview, so **previewing each moment in turn can reveal a picture's moment with no find.** NOTES.md says just what a visitor can learn. The proofs say nothing of timing, or of what many replies add up to. That the server passes them the right visitor, and announces a find only once it's saved, are only tested.
+The proofs say nothing of timing, of the map, or of what many replies add up to. So **a spot and moment can still be worked out with no find:**
+- Previewing each moment in turn can reveal a picture's moment.
+- Someone who keeps asking for `finders N` sees the second in which another visitor finds it, and the map then shows where that visitor stands.
 
-The proofs take the store's tables on trust, and most say nothing of a call that panics.
+NOTES.md says just what a visitor can learn.
 
 ## What's checked at run time
 No change is saved that turns a claimed tile, lights a reserved blank, alters a picture, a find or a name's key, removes a key or gives a number twice. Nor is one that loses a picture, a find, a tile or a blank, apart from one picture that's counted as taken down, and what it alone had. So these hold even in a build that wasn't proved.
