@@ -212,6 +212,28 @@ test "help, ? or quit with another word is read as a name and a key" {
   })
 }
 
+// ## A newcomer's key
+
+const first_hint = "Pictures are hidden in the gold. Type help.\n"
+
+test "a newcomer's key comes again just before their first prompt, and at no other time" {
+  with_server(() => {
+    (name, width) = each(("ann", 66), ("abcdefghijklmnop", 79))
+    knock("new")
+    reply = send("new", name)
+    key = copy reply.lines()[0].last_bytes(32)
+    reminder = "Write this down to come back: {name} {key}"
+    expect reply.starts_with("Welcome, {name}. To come back another day, type: {name} {key}\n+--")
+    expect reply.ends_with("{first_hint}{reminder}\n> ") and reminder.size == width
+    expect not send("new", "look").contains(key)
+
+    knock("back")
+    again = send("back", "{name} {key}")
+    expect again.starts_with("Welcome back, {name}.\n+--") and again.ends_with("{first_hint}> ")
+    expect not again.contains(key)
+  })
+}
+
 // ## Limits
 
 // Tries a new name on a connection of its own, and leaves.
