@@ -11,7 +11,7 @@ import ./founders
 import ./guests { Name }
 import ./samples { design }
 import ./state { State }
-import ./wall { Design }
+import ./wall { Design, Title }
 
 with scenarios
 
@@ -232,6 +232,48 @@ test "a newcomer's key comes again just before their first prompt, and at no oth
     expect again.starts_with("Welcome back, {name}.\n+--") and again.ends_with("{first_hint}> ")
     expect not again.contains(key)
   })
+}
+
+// The rows that a window of 80 by 24 still shows once it has been sent this. Long lines wrap.
+fn on_screen(sent: Str) -> List<Text> {
+  var rows = List<Text>()
+  for line in sent.lines() {
+    for at in 0..max(line.size, 1) by 80 { rows.push(line[at..].first_bytes(80)) }
+  }
+
+  copy rows.last_items(24)
+}
+
+// Each picture that's found on coming in adds a line to the first look.
+type NameSize = Int where 1 <= it <= 16
+type ExtraFinds = Int where 0 <= it <= 30
+
+test "whatever the first look shows, what lets a newcomer back is on one row of their screen" (
+  size: NameSize,
+  extra_finds: ExtraFinds,
+  title: Title,
+  is_turned_back_first: Bool,
+) {
+  with_saved_wall(
+    saved => {
+      for _ in 0..extra_finds {
+        _ = saved.wall.hang(Design { ..design("###", "M13", 40, top: 0), title }) catch e {
+          panic("{e}")
+        }
+      }
+    },
+    () => {
+      name = "n".repeat(size)
+      if is_turned_back_first { _ = send("new", "help\nthe-founder") }
+      reply = send("new", name)
+      expect reply.count("\nYou found ") == 1 + extra_finds and reply.ends_with("\n> ")
+
+      row = on_screen(reply).first_where(row => row.contains(": {name} "))
+        else panic("their name and key are out of sight")
+      (_, key) = row.cut_text(": {name} ")
+      expect send("back", "{name} {key else ""}").contains("Welcome back, {name}.")
+    },
+  )
 }
 
 // ## Limits
