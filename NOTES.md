@@ -41,6 +41,8 @@
 14. The finders that are shown are that picture's earliest, each once. With the "more", they add up
     to the count in its first line.
 15. Asking for the finders changes nothing. It's no look, it finds nothing, and it doesn't end a hunt.
+16. A newcomer's name and key are in sight, on one unbroken line, at their first prompt in a window
+    of 80 by 24.
 
 ## Other rules
 - The moment is the second hand of the server's clock.

@@ -7,7 +7,7 @@ A shared wall of 23,328 gold tiles, served over TCP. An attendant carries a cand
 Connect with any line client, such as `nc 127.0.0.1 7000`, in a window of at least 80 by 24. The wall is saved in `./data`, or in `--data DIR`. One address may hang 50 pictures a day, or `--pictures-per-day N`. `--keeper NAME` lets that guest take down any picture, for that run of the server. They have to have signed the guest book first, or the server won't start.
 
 ## Playing
-Type a name, and keep the key that you're given if you want to come back as the same person. (`help` and `quit` work at the door too, so they can't be signed.) You then see the wall. A tile shows as `#` if it reflects the attendant's flame to you, `*` for your own and `.` for another visitor's. `help` lists the commands, and `map` shows the floor, from A1 to Y13.
+Type a name, and keep the key that you're given if you want to come back as the same person. It's shown again just above your first prompt, and never after that. (`help` and `quit` work at the door too, so they can't be signed.) You then see the wall. A tile shows as `#` if it reflects the attendant's flame to you, `*` for your own and `.` for another visitor's. `help` lists the commands, and `map` shows the floor, from A1 to Y13.
 
 **To hunt,** choose a picture, walk until you're *burning*, and watch the attendant go by. Or `drop` your candle somewhere, walk away, and light the wall from there yourself.
 
@@ -115,6 +115,7 @@ No change is saved that turns a claimed tile, lights a reserved blank, alters a 
 - Hanging and taking down, in any order, agree with a plain model that keeps only the pictures that are up.
 - Confirmed pictures, finds and removals survive crashes, power failures and a bad disk. Names survive a power failure. A name, a picture, a find or a removal that can't be saved isn't confirmed. An emptied wall stays empty.
 - The running server sends a visitor the same bytes for two hiding places, in one script of commands. Other users of the machine can't read the saved wall.
+- A newcomer's name and key are on one row of an 80 by 24 window at their first prompt.
 - The edges of a clue's bands, of both quotas as they refill, and of the limits on a line's length and on idle time.
 - Races between players, names and keys, placing, a preview's marks, the list's pages, the keeper's option, the map and the commands.
 - The built server with 100,000 names, in slow/full_book.py, which is run by hand. For a picture that they've all found, `finders` takes about as long as a look. Taking it down holds up the server for about a quarter of a second.

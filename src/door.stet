@@ -17,8 +17,11 @@ const greeting = """
 const name_rule = "A name is 1 to 16 of a-z, 0-9, - and _."
 const book_is_full = "The guest book is full."
 
+// Only a guest who has just signed has a `new_key`.
+pub data Arrival { name: Name, new_key: Text? }
+
 // Returns none if the player left, or was turned away.
-pub fn admit(edit connection: listener.Connection) -> Name? {
+pub fn admit(edit connection: listener.Connection) -> Arrival? {
   connection.send(greeting)
   loop {
     connection.mark_idle()
@@ -37,14 +40,14 @@ pub fn admit(edit connection: listener.Connection) -> Name? {
         }
 
         connection.send("Welcome back, {name}.\n")
-        return name
+        return Arrival { name, new_key: none }
       }
       else => return turn_away(edit connection, name_rule)
     }
   }
 }
 
-fn sign(edit connection: listener.Connection, name: Name) -> Name? {
+fn sign(edit connection: listener.Connection, name: Name) -> Arrival? {
   proved require name != "help" and name != "quit"
 
   // This comes first, since it's for good, and the other refusals suggest trying later.
@@ -67,12 +70,12 @@ fn sign(edit connection: listener.Connection, name: Name) -> Name? {
     :full => turn_away(edit connection, book_is_full)
     :signed => {
       connection.send("Welcome, {name}. To come back another day, type: {name} {key}\n")
-      name
+      Arrival { name, new_key: key }
     }
   }
 }
 
-fn turn_away(edit connection: listener.Connection, reason: Str) -> Name? {
+fn turn_away(edit connection: listener.Connection, reason: Str) -> Arrival? {
   connection.send("{reason}\n")
   none
 }

@@ -404,9 +404,15 @@ test "a quota of three pictures regains one in eight hours, and never holds more
 // Each place where a line is read: what to type to get there, a line that's welcome there, and the
 // end of the reply to that line.
 table Place | lead_in: Str         | line: Str | answer: Str {
-  door      | ""                   | "ann"     | "Type help.\n> "
+  door      | ""                   | "ann"     | "Type help.\nWrite this down to come back: ann KEY\n> "
   prompt    | "ann\n"              | "dance"   | "I don't follow. Type help.\n> "
   drawing   | "ann\ndraw Dot\n#\n" | "end"     | "preview M13 15\n> "
+}
+
+// Puts KEY in place of the key, if this reply gives Ann one.
+fn with_key_hidden(reply: Str) -> Text {
+  rest = reply.cut_text("another day, type: ann ").1 else return reply
+  reply.replace(rest.lines()[0], "KEY")
 }
 
 test "a line may have 256 bytes, and one more ends the connection" {
@@ -415,7 +421,7 @@ test "a line may have 256 bytes, and one more ends the connection" {
     size = each(256, 257)
     reply = write_bytes("ann", "{place.lead_in}{place.line.pad_end(size)}{each("\n", "\r\n")}", 10s)
     expect reply.is_closed() == (size == 257)
-    expect reply.bytes()
+    expect with_key_hidden(reply.bytes().utf8_lossy())
       .ends_with(if size == 256 { place.answer } else { "That line is too long. Goodbye.\n" })
   })
 }
@@ -425,7 +431,7 @@ test "a player may be silent for just under 30 minutes, and no longer" {
     place = each(Place.all)
     _ = write_bytes("ann", place.lead_in, 1s)
     wait(29m + 50s, jumps: 10)
-    expect send("ann", place.line).ends_with(place.answer)
+    expect with_key_hidden(send("ann", place.line)).ends_with(place.answer)
 
     close("ann")
     _ = write_bytes("bo", place.lead_in.replace("ann", "bo"), 1s)

@@ -1,7 +1,7 @@
 // Handles one connection: it reads each line, and sends the reply.
 import net
 import server/listener
-import ./door
+import ./door { Arrival }
 import ./guests { Name }
 import ./protocol
 import ./studio { Quota }
@@ -21,11 +21,17 @@ pub fn handle_connection(
   pictures_per_day: Int,
   keeper: Name?,
 ) {
-  name = door.admit(edit connection) else return
+  Arrival { name, new_key } = door.admit(edit connection) else return
   var visit = Visit(name, Quota { address: "{connection.source()}", pictures_per_day }, keeper)
   turns.wait_for_turn(connection)
   connection.send(visit.look())
   connection.send("Pictures are hidden in the gold. Type help.\n")
+
+  // The wall has pushed the welcome off a small screen. With the longest name, this is 79 wide.
+  if new_key is some(key) {
+    connection.send("Write this down to come back: {name} {key}\n")
+  }
+
   loop {
     connection.send("> ")
     connection.mark_idle()
