@@ -202,13 +202,65 @@ test "however and whenever they're typed at the door, help and quit save nothing
 test "help, ? or quit with another word is read as a name and a key" {
   with_server(() => {
     knock("ann")
-    wrong_key = "That isn't the key to that name. A name is one word.\n"
-    (line, reply) = each(
-      ("help me", wrong_key),
-      ("quit now", wrong_key),
-      ("? ?", "A name is 1 to 16 of a-z, 0-9, - and _.\n"),
-    )
+    (line, reply) = each(("help me", wrong_key), ("quit now", wrong_key), ("? ?", bad_name))
     expect send_last("ann", line) == reply
+  })
+}
+
+// ## A key on its own
+
+const wrong_key = "That isn't the key to that name. A name is one word.\n"
+const bad_name = "A name is 1 to 16 of a-z, 0-9, - and _.\n"
+
+// Signs the guest book, and returns just the key.
+fn key_for(name: Str) -> Text { enter(name).words().list()[1] }
+
+// Connects, and is told of each of these names that it's taken.
+fn try_taken(connection: Str, names: [Str]) {
+  knock(connection)
+  for name in names { expect send(connection, name) == name_is_taken }
+}
+
+test "a guest who is told that their name is taken comes in by its key alone" {
+  with_server(() => {
+    key = key_for("ann")
+    try_taken("back", ["ann"])
+    reply = send("back", key)
+    expect reply.starts_with("Welcome back, ann.\n+--") and reply.ends_with("{first_hint}> ")
+    expect not reply.contains(key)
+  })
+}
+
+test "a key alone is for the last name that was taken, whatever help or blank lines came since" {
+  with_server(() => {
+    key = key_for("ann")
+    _ = enter("bo")
+    try_taken("back", ["bo", "Ann"])
+    expect send("back", "help") == door_help and send("back", "") == ""
+    expect send("back", key.upper_ascii()).starts_with("Welcome back, ann.\n")
+  })
+}
+
+test "a wrong key alone ends the connection, as it does with its name" {
+  with_server(() => {
+    key = key_for("ann")
+    _ = enter("bo")
+    (names, size) = each(("ann bo", 32), ("ann", 17), ("the-founder", 32))
+    try_taken("thief", names.words().list())
+    expect send_last("thief", key[..size]) == wrong_key
+  })
+}
+
+test "a lone word is no key with no name taken on that connection, or with 16 characters or fewer" {
+  with_server(() => {
+    key = key_for("ann")
+    try_taken("namesake", ["ann"])
+    knock("hasty")
+    expect send_last("hasty", key) == bad_name
+
+    try_taken("stranger", ["ann"])
+    expect send_last("stranger", each("an!", "é".repeat(16))) == bad_name
+    expect send("namesake", "abcdefghijklmnop").starts_with("Welcome, abcdefghijklmnop. ")
   })
 }
 
