@@ -264,6 +264,61 @@ test "a lone word is no key with no name taken on that connection, or with 16 ch
   })
 }
 
+// What's typed before a key. Ann and Bo have signed.
+table Lead | typed: Str    | answer: Str {
+  ann      | "Ann"         | name_is_taken
+  bo       | "bo"          | name_is_taken
+  founder  | "the-founder" | name_is_taken
+  help     | "help"        | door_help
+  question | "?"           | door_help
+  blank    | ""            | ""
+}
+
+// What's typed as a key: a guest's own, or something else of more than 16 characters.
+type KeySize = Int where 17 <= it < 32
+type Offer = whole | capitals | padded | start(KeySize) | longer | junk(KeySize)
+
+fn Offer.of(self, key: Str) -> Text {
+  match self {
+    :whole => key
+    :capitals => key.upper_ascii()
+    :padded => " \t{key} \r"
+    :start(size) => key[..size]
+    :longer => "{key}0"
+    :junk(size) => "é".repeat(size)
+  }
+}
+
+test "after any talk at the door, a key lets in just its owner, alone as it does with the name" (
+  leads: List<Lead>,
+  is_anns_key: Bool,
+  offer: Offer,
+) {
+  with_server(() => {
+    (anns_key, bos_key) = (key_for("ann"), key_for("bo"))
+    (owner, key) = if is_anns_key { ("ann", anns_key) } else { ("bo", bos_key) }
+    book = stored_rows("guest_book.guests")
+
+    for connection in ["alone", "with name"] { knock(connection) }
+    for lead in leads { expect send("alone", lead.typed) == lead.answer }
+    if leads.last_where(lead => lead.answer == name_is_taken) is some(taken) {
+      name = taken.typed.lower_ascii()
+      lines = [("alone", offer.of(key)), ("with name", "{name} {offer.of(key)}")]
+      for (connection, line) in lines {
+        if name == owner and offer is :whole | :capitals | :padded {
+          expect send(connection, line).starts_with("Welcome back, {owner}.\n")
+        } else {
+          expect send_last(connection, line) == wrong_key
+        }
+      }
+    } else {
+      expect send_last("alone", offer.of(key)) == bad_name
+    }
+
+    expect stored_rows("guest_book.guests") == book
+  })
+}
+
 // ## A newcomer's key
 
 const first_hint = "Pictures are hidden in the gold. Type help.\n"
