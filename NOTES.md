@@ -43,6 +43,7 @@
 15. Asking for the finders changes nothing. It's no look, it finds nothing, and it doesn't end a hunt.
 16. A newcomer's name and key are in sight, on one unbroken line, at their first prompt in a window
     of 80 by 24.
+17. Only its own key lets anyone in under a name that's taken.
 
 ## Other rules
 - The moment is the second hand of the server's clock.
@@ -82,6 +83,8 @@
   in the clear. A crash or a shutdown as a name is signed can lose its key before it's sent.
 - At the door, `help`, `?` and `quit` count only alone on a line, in any case, and cost no quota.
   With a second word, `help` or `quit` is a name, so whoever already holds one comes in by its key.
+- Once a connection is told that a name is taken, a lone word of more than 16 characters (not bytes)
+  is the key to the last such name, and is answered as that name and key on one line are.
 - Names are never freed.
 - A title is 1 to 40 printable ASCII characters. It's saved as it was typed, and each double quote
   in it is shown as a single one.

@@ -14,7 +14,8 @@ const greeting = """
 
   """
 
-const name_rule = "A name is 1 to 16 of a-z, 0-9, - and _."
+const max_name_size = 16
+const name_rule = "A name is 1 to {max_name_size} of a-z, 0-9, - and _."
 const book_is_full = "The guest book is full."
 
 // Only a guest who has just signed has a `new_key`.
@@ -23,6 +24,7 @@ pub data Arrival { name: Name, new_key: Text? }
 // Returns none if the player left, or was turned away.
 pub fn admit(edit connection: listener.Connection) -> Arrival? {
   connection.send(greeting)
+  var last_taken: Name? = none
   loop {
     connection.mark_idle()
     line = connection.read_line(protocol.max_line_size).utf8_lossy().lower_ascii()
@@ -33,18 +35,24 @@ pub fn admit(edit connection: listener.Connection) -> Arrival? {
       [word] if Name.of(word) is some(name) => {
         if not database.state().guest_book.has(name) { return sign(edit connection, name) }
         connection.send("That name is taken. Add its key, or type another.\n")
+        last_taken = name
       }
-      [word, key] if Name.of(word) is some(name) => {
-        if not database.state().guest_book.admits(name, key) {
-          return turn_away(edit connection, "That isn't the key to that name. A name is one word.")
-        }
-
-        connection.send("Welcome back, {name}.\n")
-        return Arrival { name, new_key: none }
+      [key] if key.char_count() > max_name_size and last_taken is some(name) => {
+        return try_key(edit connection, name, key)
       }
+      [word, key] if Name.of(word) is some(name) => return try_key(edit connection, name, key)
       else => return turn_away(edit connection, name_rule)
     }
   }
+}
+
+fn try_key(edit connection: listener.Connection, name: Name, key: Str) -> Arrival? {
+  if not database.state().guest_book.admits(name, key) {
+    return turn_away(edit connection, "That isn't the key to that name. A name is one word.")
+  }
+
+  connection.send("Welcome back, {name}.\n")
+  Arrival { name, new_key: none }
 }
 
 fn sign(edit connection: listener.Connection, name: Name) -> Arrival? {
