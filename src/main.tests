@@ -1363,6 +1363,76 @@ test "when a picture is found and taken down at once, its hunter hears of one or
   })
 }
 
+// ## Burning, and not finding
+
+const full_circle = "The attendant has come full circle.\n"
+const take_a_step = "Its spot is one pace from here. Take a step, and watch again.\n"
+
+// Hangs the heart where the attendant never shows it to R2 or T2, and puts out everyone's candles.
+fn hang_the_shy_heart(hunters: [Str]) {
+  _ = hang_the_heart("S2 23 57 11")
+  _ = send("ann", "snuff")
+  for name in hunters {
+    _ = enter(name)
+    _ = send(name, "snuff")
+  }
+}
+
+fn watch_from(name: Str, spot: Str) -> Text {
+  _ = send(name, "go {spot}")
+  send_and_wait(name, "watch")
+}
+
+// All that's sent from now until a watch has had time to end.
+fn rest_of_watch(name: Str) -> Text {
+  wait(1m)
+  reply_on(name)
+}
+
+test "a hunter who is burning and watches in vain is told to take a step, and the hunt goes on" {
+  with_server(() => {
+    hang_the_shy_heart(["bo", "cy"])
+    for (name, spot) in [("bo", "R2"), ("cy", "T2")] {
+      _ = send(name, "hunt 7")
+      expect watch_from(name, spot).ends_with("\n{full_circle}{take_a_step}> ")
+    }
+
+    expect send("bo", "look").contains(`Hunting "A heart": burning.`)
+    sent = send("bo", "go S2") + send_and_wait("bo", "watch")
+    expect sent.contains(`You found 7. "A heart" by ann: S2 at moment 23!`)
+    expect not sent.contains(take_a_step)
+  })
+}
+
+test "its artist, a finder, a hunter who is only hot and a passer-by get no advice" {
+  with_server(() => {
+    hang_the_shy_heart(["gus", "di", "ed"])
+    expect send("gus", "go W5\ndrop\ngo S2\nsnuff").contains("You found 7.")
+    for name in ["ann", "gus", "di"] { _ = send(name, "hunt 7") }
+    expect send("di", "go Q2").contains(`Hunting "A heart": hot.`)
+    for (name, spot) in [("ann", "R2"), ("gus", "R2"), ("di", "Q2"), ("ed", "R2")] {
+      expect watch_from(name, spot).ends_with("\n{full_circle}> ")
+    }
+  })
+}
+
+test "a watch that's stopped, or whose picture comes down, ends with no advice" {
+  with_server(() => {
+    hang_the_shy_heart(["bo"])
+    _ = send("bo", "hunt 7\ngo R2")
+    _ = send("bo", "watch")
+    wait(10s)
+    stopped = send("bo", "") + rest_of_watch("bo")
+    expect not stopped.contains(full_circle) and not stopped.contains(take_a_step)
+
+    _ = send("bo", "watch")
+    wait(10s)
+    _ = send("ann", "remove 7 yes")
+    sent = rest_of_watch("bo")
+    expect sent.count(notice) == 1 and sent.ends_with("\n{full_circle}> ")
+  })
+}
+
 // ## The keeper
 
 test "the server won't start with a keeper who hasn't signed" {
