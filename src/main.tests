@@ -9,6 +9,7 @@ import server/scenarios {
 }
 import ./founders
 import ./guests { Name }
+import ./hall { Heading, Second, Spot }
 import ./samples { design }
 import ./state { State }
 import ./wall { Design, Title }
@@ -1430,6 +1431,73 @@ test "a watch that's stopped, or whose picture comes down, ends with no advice" 
     _ = send("ann", "remove 7 yes")
     sent = rest_of_watch("bo")
     expect sent.count(notice) == 1 and sent.ends_with("\n{full_circle}> ")
+  })
+}
+
+// A watch stops at any find, so this begins again after one of the founder's pictures.
+fn watch_for_7(name: Str, spot: Spot) -> Text {
+  var sent = send(name, "go {spot}")
+  while not sent.contains("You found 7.") and not sent.contains(full_circle) {
+    sent.add(send_and_wait(name, "watch"))
+  }
+
+  sent
+}
+
+// A pace changes the view most where the picture is low on the wall, and its spot is close to it.
+// There, about one neighboring spot in 20 never sees it.
+type Width = Int where 1 <= it <= 24
+type Column = Int where 1 <= it <= 49
+type LowRow = Int where 11 <= it <= 18
+type NearSpot = Spot where it.back < 3
+
+test "around any picture, a hunter who is burning finds it, or is truly told to take a step" (
+  width: Width,
+  column: Column,
+  row: LowRow,
+  spot: NearSpot,
+  second: Second,
+) {
+  with_server(() => {
+    _ = enter("ann")
+    _ = send("ann", "snuff")
+    expect hang("ann", "#".repeat(width), "{spot} {second} {column} {row}").contains("Hung")
+    for heading in Heading.all {
+      eye = spot.walk(heading, 1) else continue
+      name = heading.name
+      _ = enter(name)
+      _ = send(name, "snuff\nhunt 7")
+      if spot.walk(heading, 2) is some(further) {
+        expect watch_for_7(name, further).ends_with("\n{full_circle}> ")
+      }
+
+      var sent = watch_for_7(name, eye)
+      if not sent.contains("You found 7.") {
+        expect sent.ends_with("\n{full_circle}{take_a_step}> ")
+        sent = watch_for_7(name, spot)
+      }
+
+      expect sent.contains("You found 7.") and not sent.contains(take_a_step)
+    }
+  })
+}
+
+// The last look of a watch is a second before its end.
+test "there's no advice if the picture comes down or is found in a watch's very last second" {
+  with_server(() => {
+    hang_the_shy_heart([])
+    _ = send("twin", enter("bo"))
+    _ = send("twin", "go W5\ndrop")
+    _ = send("bo", "snuff\nhunt 7\ngo R2")
+    set_clock("09:00:00")
+    _ = send("bo", "watch")
+    wait(59s)
+    expect not write_bytes("bo", "", 100ms).bytes().contains(full_circle)
+
+    (connection, line, advice) =
+      each(("ann", "remove 7 yes", ""), ("twin", "go S2", ""), ("twin", "list", take_a_step))
+    _ = send(connection, line)
+    expect reply_on("bo") == "{full_circle}{advice}> "
   })
 }
 
