@@ -22,6 +22,7 @@
      and the names of the first ten in order. They're never told the time of a find.
    - From a look, they learn how many of its tiles glint and which band its spot is in, if they're
      hunting it, and otherwise only whether it's a glimpse or a find. Each look gives the time.
+   - From a whole `watch`, they learn whether the spot that they're hunting is one pace away.
    - The tiles are no secret. Anyone may learn which cells glint from any spot by any flame, and,
      from a preview or a `hang`, which cells could take a dot. That shows reserved blanks too.
    - Whoever takes it down learns how many of its tiles were freed, and how many were kept.
@@ -44,6 +45,7 @@
 16. A newcomer's name and key are in sight, on one unbroken line, at their first prompt in a window
     of 80 by 24.
 17. Only its own key lets anyone in under a name that's taken.
+18. The advice to take a step is always true, and never says which way.
 
 ## Other rules
 - The moment is the second hand of the server's clock.
@@ -51,6 +53,8 @@
   stand within a pace of its spot. From further off it's only a glimpse. Artists don't find their own.
 - A hunter's clue gives the distance to the spot in six bands, and how many of the tiles glint.
   The bands end at 1, 3, 6, 11 and 18 paces. A hunt ends when its find is saved.
+- A `watch` that comes full circle advises a step if, as it ends, the visitor is burning on the hunt
+  for a picture that's up, and that they've neither drawn nor found. The hunt goes on.
 - Whoever hunts a picture that comes down is told so once, in place of their next clue, and their
   hunt ends. A `watch` tells them at its next moment, even if the wall looks the same, and goes on.
 - A look names only the three oldest pictures that it glimpses, and the map the ten nearest visitors.

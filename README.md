@@ -9,7 +9,7 @@ Connect with any line client, such as `nc 127.0.0.1 7000`, in a window of at lea
 ## Playing
 Type a name, and keep the key that you're given if you want to come back as the same person. It's shown again just above your first prompt, and never after that. To come back, type your name and key on one line, or your name and then, once you're told that it's taken, your key. (`help` and `quit` work at the door too, so they can't be signed.) You then see the wall. A tile shows as `#` if it reflects the attendant's flame to you, `*` for your own and `.` for another visitor's. `help` lists the commands, and `map` shows the floor, from A1 to Y13.
 
-**To hunt,** choose a picture, walk until you're *burning*, and watch the attendant go by. Or `drop` your candle somewhere, walk away, and light the wall from there yourself.
+**To hunt,** choose a picture, walk until you're *burning*, and watch the attendant go by. If the circuit ends with no find, you're told that the spot is one pace away, so take a step and watch again. Or `drop` your candle somewhere, walk away, and light the wall from there yourself.
 
     list
     hunt 2

@@ -1,4 +1,4 @@
-// The whole reply to one look at the wall, apart from the news of a find.
+// The whole reply to one look at the wall, apart from the news of a find, and the end of a watch.
 import ./guests { Name }
 import ./hall { Second, Spot }
 import ./hunt { Finds, Sightings }
@@ -89,6 +89,17 @@ pub fn glance(mosaic: Wall, finds: Finds, you: Onlooker, others: [Spot], second:
 
   if not glimpsed.is_empty() { notes.add(hunt.glimpses(mosaic, glimpsed)) }
   Glance { wall: sight.draw(), notes, found, is_quarry_down }
+}
+
+// The end of a watch that found nothing. A hunter who is still burning can't be on the very spot,
+// since a look from there finds the picture at its moment.
+pub fn full_circle(mosaic: Wall, finds: Finds, you: Onlooker) -> Text {
+  var reply = "The attendant has come full circle.\n"
+  if you.quarry is some(number) and finds.is_a_step_away(mosaic, number, you.name, you.spot) {
+    reply.add("Its spot is one pace from here. Take a step, and watch again.\n")
+  }
+
+  reply
 }
 
 pub fn flames(you: Onlooker, others: [Spot], second: Second) -> List<Flame> {

@@ -146,7 +146,9 @@ fn Visit.watch(edit self, edit connection: listener.Connection) -> Text {
     if not clock.tick(edit connection) { return "" }
   }
 
-  "The attendant has come full circle.\n"
+  // The picture may have come down, or been found on another connection, since the last look.
+  saved = database.state()
+  looking.full_circle(saved.wall, saved.finds, @onlooker())
 }
 
 fn Visit.wait(edit self, edit connection: listener.Connection, second: Second) -> Text {
@@ -182,11 +184,14 @@ fn Visit.glance(edit self, second: Second) -> Glance {
   seen
 }
 
+fn Visit.onlooker(self) -> Onlooker {
+  Onlooker { name: @name, spot: @spot, candle: @candle, quarry: @quarry }
+}
+
 fn Visit.peer(self, second: Second) -> Glance {
-  onlooker = Onlooker { name: @name, spot: @spot, candle: @candle, quarry: @quarry }
   other_flames = crowd.flames_near(@presence.others(), @spot)
   saved = database.state()
-  looking.glance(saved.wall, saved.finds, onlooker, other_flames, second)
+  looking.glance(saved.wall, saved.finds, @onlooker(), other_flames, second)
 }
 
 // Returns false if they may not have been saved.
