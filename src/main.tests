@@ -1246,6 +1246,23 @@ test "a picture that's hung on another's tiles as that one comes down is whole" 
   })
 }
 
+// ## A save that's in doubt
+
+fn in_doubt(what: Str) -> Text {
+  "The {what} may or may not have been saved.\n"
+    + "Until the server restarts, the list may not show whether it was.\n> "
+}
+
+test "a removal or a picture that may have been saved says that the list can't tell yet" {
+  with_server(() => {
+    _ = hang_the_heart()
+    draw("ann", "#")
+    set_disk_fault(:error)
+    (line, what) = each(("remove 7 yes", "removal"), ("hang A1 0", "picture"))
+    expect send("ann", line) == in_doubt(what)
+  })
+}
+
 // ## Hunting a picture that comes down
 
 const notice = "Picture 7 has been taken down.\n"
