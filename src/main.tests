@@ -1263,6 +1263,56 @@ test "a removal or a picture that may have been saved says that the list can't t
   })
 }
 
+// Each change that the list shows, and the start of its line there.
+table Change | line: Str      | what: Str | entry: Str     | done: Str {
+  hanging    | "hang A1 0"    | "picture" | `8. "Work of`  | "Hung as picture 8,"
+  removing   | "remove 7 yes" | "removal" | `7. "A heart"` | "Picture 7 is down."
+}
+
+type Syncs = Int where 0 <= it <= 2
+type Trouble = full | fails_after(Syncs)
+type Ending = killed | power_cut | shut_down
+
+test "however the disk fails, a reply is true after a restart, or says not to trust the list" (
+  changes: [Change; 2],
+  trouble: Trouble,
+  ending: Ending,
+) {
+  with_server(() => {
+    pass = hang_the_heart()
+    draw("ann", "#")
+    set_disk_fault(
+      if trouble is :fails_after(syncs) { :error_after(syncs) } else { :full },
+      optional: true,
+    )
+    tried = Set.of(changes).keys().map(change => (change, send("ann", change.line)))
+    listed_then = send("ann", "list")
+
+    match ending {
+      :killed => kill()
+      :power_cut => power_loss()
+      :shut_down => send_sigterm()
+    }
+
+    set_disk_fault(:ok)
+    start([])
+    _ = send("again", pass)
+    lists = [listed_then, send("again", "list")]
+    for (change, reply) in tried {
+      is_shown = lists.map(list => list.contains(change.entry) == (change is :hanging))
+      if reply.contains(change.done) {
+        expect is_shown == [true, true]
+      } else if reply.starts_with(
+        "The {change.what} couldn't be saved, and the wall is untouched."
+      ) {
+        expect is_shown == [false, false]
+      } else {
+        expect reply == in_doubt(change.what) and trouble is not :full
+      }
+    }
+  })
+}
+
 // ## Hunting a picture that comes down
 
 const notice = "Picture 7 has been taken down.\n"
