@@ -69,6 +69,8 @@
 - A preview is no find, and costs no quota. It may show a hidden picture's tiles, and so may a
   refusal (see rule 6).
 - A refused drawing stays in hand and costs no quota. Hanging it, or typing `draw`, clears it.
+- A `hang` or a removal that may or may not have been saved says so, and that the list may not show
+  which until the server restarts. One that surely failed says that the wall is untouched.
 - A picture uses one tile for each dot. A fresh dot takes its cell's first free tile, even a freed one.
 - Two pictures have the same blank if it's in the same cell, for the same spot and moment.
 - Taking a picture down costs no quota, and gives none back. Its finds go with it.

@@ -44,6 +44,8 @@ Each character of the wall is 18 tiles, so many pictures can pass through it. A 
     remove 7
     remove 7 yes
 
+If the disk fails so that the server can't tell whether a `hang` or a removal was saved, the reply says so. The list may not show which until the server restarts.
+
 A wall that was saved before there was a `remove` opens as it is. Once a picture has been taken down, an older build won't open it.
 
 ## What's proved
@@ -113,7 +115,7 @@ No change is saved that turns a claimed tile, lights a reserved blank, alters a 
 ## What's only tested
 - The optics agree with a separate model in meters and degrees.
 - Hanging and taking down, in any order, agree with a plain model that keeps only the pictures that are up.
-- Confirmed pictures, finds and removals survive crashes, power failures and a bad disk. Names survive a power failure. A name, a picture, a find or a removal that can't be saved isn't confirmed. An emptied wall stays empty.
+- Confirmed pictures, finds and removals survive crashes, power failures and a bad disk. Names survive a power failure. A name, a picture, a find or a removal that can't be saved isn't confirmed, and a picture or a removal that's in doubt is said to be. An emptied wall stays empty.
 - The running server sends a visitor the same bytes for two hiding places, in one script of commands. Other users of the machine can't read the saved wall.
 - A newcomer's name and key are on one row of an 80 by 24 window at their first prompt.
 - The edges of a clue's bands, of both quotas as they refill, and of the limits on a line's length and on idle time.

@@ -41,7 +41,8 @@ pub fn unsaved(what: Str, failure: error.Error) -> Complaint {
     text: if failure.had_no_effect() {
       "The {what} couldn't be saved, and the wall is untouched. Try again later."
     } else {
-      "The {what} may or may not have been saved. Check the list before you try again."
+      "The {what} may or may not have been saved.\n"
+        + "Until the server restarts, the list may not show whether it was."
     },
   }
 }
