@@ -83,6 +83,7 @@ The proofs are about the wall and the replies that are worked out from it. **The
 **Finding**
 - Whoever looks from a picture's spot at its moment finds it, unless they drew it or have found it already. Nobody finds one from more than a pace away. Saving the find, with its time, is only tested.
 - A look finds and glimpses only pictures that are up. Telling a hunter that theirs is down, and a picture that comes down while a find is being saved, are only tested.
+- The end of a `watch` advises a step just when you're hunting a picture that's up, that you've neither drawn nor found, and whose spot is one pace away. One step then takes you there. That a hunter on the very spot never gets to the end, and that a stopped `watch` gives no advice, are only tested.
 
 **Finders**
 - `finders` picks that picture's ten earliest finders, or all of them if there are fewer. It picks each once, in order of second and then name, and the "more" counts the rest.
@@ -99,6 +100,7 @@ Which tiles a picture uses is no secret. Beyond that, no single one of these rep
 - The counts in the reply to `remove N yes`, or its refusal.
 - The reply to `finders N`. Of the finds, it tells only how many there are and the first ten names in order, and no time.
 - A look, with its clue and glimpses. It tells which tiles glint, how warm you are if you're hunting, and whether a picture that's nine tenths lit is within a pace.
+- The end of a `watch`. It tells whether the spot that you're hunting is one pace away, and never which way.
 - A preview, and the reply to `hang`, including a refusal. They tell which cells glint and which could take a dot, from the spot and moment that you gave.
 
 When the server picks a picture's place on the wall, the spot and moment matter only through which cells glint or could take a dot.

@@ -1,6 +1,6 @@
 // The whole reply to one look at the wall, apart from the news of a find, and the end of a watch.
 import ./guests { Name }
-import ./hall { Second, Spot }
+import ./hall { Heading, Second, Spot }
 import ./hunt { Finds, Sightings }
 import ./optics { Cell, Sight }
 import ./view { Flame, View }
@@ -94,6 +94,28 @@ pub fn glance(mosaic: Wall, finds: Finds, you: Onlooker, others: [Spot], second:
 // The end of a watch that found nothing. A hunter who is still burning can't be on the very spot,
 // since a look from there finds the picture at its moment.
 pub fn full_circle(mosaic: Wall, finds: Finds, you: Onlooker) -> Text {
+  spec plain = "The attendant has come full circle.\n"
+  spec advice = "Its spot is one pace from here. Take a step, and watch again.\n"
+
+  // The advice has the same words for every way, and goes to just the hunters who need it.
+  claim if you.quarry is some(number)
+      and mosaic.pictures.row(number) is some(picture)
+      and finds.hides(you.name, number, picture)
+      and hunt.paces_between(you.spot, picture.design.vantage.spot) == 1 {
+    result == plain + advice
+  } else {
+    result == plain
+  }
+
+  // The advice is true: one of the steps that the hunter can take leads to the very spot.
+  claim if result != plain {
+    you.quarry is some(number)
+      and mosaic.pictures.row(number) is some(picture)
+      and any heading: Heading {
+        you.spot.walk(heading, 1) == some(picture.design.vantage.spot)
+      }
+  }
+
   var reply = "The attendant has come full circle.\n"
   if you.quarry is some(number) and finds.is_a_step_away(mosaic, number, you.name, you.spot) {
     reply.add("Its spot is one pace from here. Take a step, and watch again.\n")

@@ -86,6 +86,22 @@ pub proof fn look_keeps_secrets(
   if you.quarry is some(number) { hunt.clues_agree(one, other, finds, you.name, number, sight) }
 }
 
+// The end of a watch tells only whether the hunted spot is one pace away, and never which way.
+pub proof fn advice_keeps_secrets(one: Wall, other: Wall, finds: Finds, you: Onlooker) {
+  require differ_only_in_secrets(one, other, finds, you.name)
+  require if you.quarry is some(number)
+      and one.pictures.row(number) is some(a)
+      and other.pictures.row(number) is some(b) {
+    (hunt.paces_between(you.spot, a.design.vantage.spot) == 1)
+      == (hunt.paces_between(you.spot, b.design.vantage.spot) == 1)
+  }
+
+  claim if looking.full_circle(one, finds, you) returns reply
+      and looking.full_circle(other, finds, you) returns other_reply {
+    reply == other_reply
+  }
+}
+
 type Outcome = replied(Text) | refused(Complaint)
 
 fn preview(mosaic: Wall, work: Sketch, placement: Placement) -> Outcome {
