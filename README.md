@@ -55,7 +55,8 @@ The proofs are about the wall and the replies that are worked out from it. **The
 
 **The door**
 - The names `help` and `quit` are never signed. What the door replies to them, and that they cost none of an address's names, are only tested.
-- The guest book takes a free name just when it has fewer than 100,000. Checking a key, and telling a newcomer that the book is full, are only tested.
+- The guest book takes a free name just when it has fewer than 100,000. Telling a newcomer that the book is full is only tested.
+- Nobody gets past the door unless they've just signed a free name, or a key has matched the hash that's saved for that very name. That it's the key they typed, that the hash is of the key that the name's owner was given, and that the right key does let them in, are only tested.
 
 **Glints**
 - A look marks a cell just when one of its tiles reflects a flame to within 5 degrees of your eye. If several flames light a cell, the attendant's mark wins, then yours. Which other visitors' candles count is only tested.

@@ -2,7 +2,7 @@
 import server/listener
 import server/rate
 import server/rules
-import ./guests { Name }
+import ./guests { GuestBook, Name }
 import ./protocol
 import ./state { database }
 
@@ -23,6 +23,14 @@ pub data Arrival { name: Name, new_key: Text? }
 
 // Returns none if the player left, or was turned away.
 pub fn admit(edit connection: listener.Connection) -> Arrival? {
+  // Whoever comes in has either shown that very name's key, or has just signed it.
+  claim if succeeds and result is some(arrival) {
+    match arrival.new_key {
+      none => GuestBook.admits(name: arrival.name) returned true
+      some(key) => GuestBook.sign(name: arrival.name, key: key) returned :signed
+    }
+  }
+
   connection.send(greeting)
   var last_taken: Name? = none
   loop {

@@ -44,6 +44,8 @@ pub fn GuestBook.sign(edit self, name: Name, key: Str) -> Signing {
 }
 
 pub fn GuestBook.admits(self, name: Name, key: Str) -> Bool {
+  claim result == (@guests.row(name)?.key_hash == some(sha256.sha256(key)))
+
   guest = @guests.get(name) else return false
   sha256.constant_time_eq(guest.key_hash, sha256.sha256(key))
 }
