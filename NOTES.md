@@ -1,25 +1,20 @@
 # Notes
 
 ## Open questions
-- **May `finders N` show its times to a visitor who hasn't found picture N?** The ticket gives
-  everyone the time to the second. But a moment is the clock's second hand, so a find by the
-  attendant's flame at 09:38:10 says "moment 10", which rule 6 forbids. The rule is kept: such a
-  visitor sees who found it and in what order, as `Found by cy at a hidden time.` The artist and the
-  finders see the times. Dropping just the seconds would still narrow the moment down, since "09:38",
-  read at 09:38:03, leaves only four, and so would a date just after midnight. To show the times to
-  everyone, rule 6 would have to give up the moment. The names are shown to all, as the ticket asks,
-  though the map may show a new finder still standing near the spot.
+None.
 
 ## Rules that must always hold
 1. A tile glints for me only when its tilt reflects a flame toward me.
 2. While my picture is up, every dot of it glints from my spot at my moment.
-3. While my picture is up, nobody's later picture turns one of my tiles, or lights one of my blanks.
+3. While my picture is up, nobody's later picture turns one of my tiles, or lights one of my dark
+   blanks. It may share a tile that already glints in a blank of mine, and keep that lit.
 4. A drawing is hung whole or refused whole, and a refusal leaves the wall untouched.
 5. A picture that I was told is hung, or that I found, is still so after a crash, unless that
-   picture has been taken down.
+   picture has been taken down. But a file that's cut short after a crash may open without it.
 6. Nobody is told my picture's spot and moment until they have found it.
    - A visitor who hasn't may learn its number, title, artist, number of dots and number of finders,
-     and the names of the first ten in order. They're never told the time of a find.
+     and the names of the first ten in order. They're never told the time of a find, even if
+     they're the keeper, since its seconds can be the moment.
    - From a look, they learn how many of its tiles glint and which band its spot is in, if they're
      hunting it, and otherwise only whether it's a glimpse or a find. Each look gives the time.
    - From a whole `watch`, they learn whether the spot that they're hunting is one pace away.
@@ -28,7 +23,7 @@
    - Whoever takes it down learns how many of its tiles were freed, and how many were kept.
    - The map shows where every visitor stands, including an artist at their own picture.
    - Nothing else that they're sent depends on the spot or the moment. But both can be worked out
-     from those answers, by walking and trying.
+     from those answers, by walking and trying, by previews, or by watching for another's find.
 7. Asking for help or leaving at the door never signs a name.
 8. Whatever its title, a picture is shown between just two double quotes, and what follows them is
    the server's own.
@@ -50,7 +45,8 @@
 ## Other rules
 - The moment is the second hand of the server's clock.
 - A visitor finds a picture when one flame, anyone's, lights nine tenths of its tiles while they
-  stand within a pace of its spot. From further off it's only a glimpse. Artists don't find their own.
+  stand within a pace of its spot. From further off it's only a glimpse. Artists don't find their
+  own, though they may under a second name.
 - A hunter's clue gives the distance to the spot in six bands, and how many of the tiles glint.
   The bands end at 1, 3, 6, 11 and 18 paces. A hunt ends when its find is saved.
 - A `watch` that comes full circle advises a step if, as it ends, the visitor is burning on the hunt
@@ -62,8 +58,10 @@
 - Of other visitors' candles, only those at the three nearest spots light the wall.
 - A drawing's blanks are all the other cells of its rectangle, including any margin that was typed.
   Spaces at the end of a row don't widen it.
-- A picture needs its blanks, so a later one may not glint in them. Earlier glints may show in a
+- A picture needs its blanks, so a later one may not light a dark one. Earlier glints may show in a
   later picture's blanks. It's hung all the same, and the reply counts those strays.
+- A few dozen pictures that are aimed to fill the wall can crowd out large drawings. The remedies
+  are the quota and the keeper.
 - The server picks the place that lacks the fewest tiles, and then has the fewest stray glints. Ties
   go by how many pictures are up, and never by the spot or the moment, which the place would show.
 - A preview is no find, and costs no quota. It may show a hidden picture's tiles, and so may a
@@ -89,6 +87,7 @@
   in the clear. A crash or a shutdown as a name is signed can lose its key before it's sent.
 - At the door, `help`, `?` and `quit` count only alone on a line, in any case, and cost no quota.
   With a second word, `help` or `quit` is a name, so whoever already holds one comes in by its key.
+- Any other command that's typed or pasted at the door, such as `list`, is a name like any other.
 - Once a connection is told that a name is taken, a lone word of more than 16 characters (not bytes)
   is the key to the last such name, and is answered as that name and key on one line are.
 - Names are never freed.

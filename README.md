@@ -7,7 +7,7 @@ A shared wall of 23,328 gold tiles, served over TCP. An attendant carries a cand
 Connect with any line client, such as `nc 127.0.0.1 7000`, in a window of at least 80 by 24. The wall is saved in `./data`, or in `--data DIR`. One address may hang 50 pictures a day, or `--pictures-per-day N`. `--keeper NAME` lets that guest take down any picture, for that run of the server. They have to have signed the guest book first, or the server won't start.
 
 ## Playing
-Type a name, and keep the key that you're given if you want to come back as the same person. It's shown again just above your first prompt, and never after that. To come back, type your name and key on one line, or your name and then, once you're told that it's taken, your key. (`help` and `quit` work at the door too, so they can't be signed.) You then see the wall. A tile shows as `#` if it reflects the attendant's flame to you, `*` for your own and `.` for another visitor's. `help` lists the commands, and `map` shows the floor, from A1 to Y13.
+Type a name, and keep the key that you're given if you want to come back as the same person. It's shown again just above your first prompt, and never after that. To come back, type your name and key on one line, or your name and then, once you're told that it's taken, your key. (`help` and `quit` work at the door too, so they can't be signed. Any other command there, such as a pasted `list`, is a name like any other.) You then see the wall. A tile shows as `#` if it reflects the attendant's flame to you, `*` for your own and `.` for another visitor's. `help` lists the commands, and `map` shows the floor, from A1 to Y13.
 
 **To hunt,** choose a picture, walk until you're *burning*, and watch the attendant go by. If the circuit ends with no find, you're told that the spot is one pace away, so take a step and watch again. Or `drop` your candle somewhere, walk away, and light the wall from there yourself.
 
@@ -16,13 +16,13 @@ Type a name, and keep the key that you're given if you want to come back as the 
     go F6
     watch
 
-**To see who found a picture,** type `finders 7`. After its line from the list come its first ten finders, earliest first, and a count of any others. Finds in the same second go by name.
+**To see who found a picture,** type `finders 7`. After its line from the list come its first ten finders, earliest first, and a count of any others, as in `And 1001 more.` Finds in the same second go by name.
 
     7. "A heart" by ann: H7 at moment 10 (2 finders)
     Found by cy on 2027-01-07 at 09:38:10 UTC.
     Found by bo on 2027-01-07 at 09:38:25 UTC.
 
-The time of a find can give a picture's moment away, as `cy`'s does here. So only its artist and its finders see the times. Everyone else gets the same names in the same order, as in `Found by cy at a hidden time.`
+The time of a find can give a picture's moment away, as `cy`'s does here. So only its artist and its finders see the times. Everyone else, even the keeper, gets the same names in the same order, as in `Found by cy at a hidden time.` An artist isn't a finder of their own picture, though they can find it under a second name.
 
 **To hide a picture,** draw it, up to 24 wide and 12 tall, and choose a spot and a moment from 0 to 59. The server picks the part of the wall, unless you add a column and a row.
 
@@ -37,7 +37,7 @@ The time of a find can give a picture's moment away, as `cy`'s does here. So onl
     go H7
     wait 10
 
-Each character of the wall is 18 tiles, so many pictures can pass through it. A dot shares a tile that already glints the right way, and otherwise tilts a free one. The wall begins to refuse ordinary drawings when it has about 150 to 200.
+Each character of the wall is 18 tiles, so many pictures can pass through it. A dot shares a tile that already glints the right way, and otherwise tilts a free one. The wall begins to refuse ordinary drawings when it has about 150 to 200. A few dozen that are aimed to fill it can crowd out large drawings sooner. The remedies are the quota and the keeper.
 
 **To take a picture down,** you have to be its artist or the keeper. `remove 7` shows which one you mean, and `remove 7 yes` takes it down for good, along with its finds. The tiles and blanks that no other picture needs are free again. An artist who has no drawing in hand gets that one back. Its number is never given again.
 

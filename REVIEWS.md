@@ -1,4 +1,5 @@
 # Reviews
+The owner has since decided all ten gaps in the two reviews of 2027-01-07. NOTES.md has the rules.
 
 ## 2027-01-07, at f420827
 **No bug found.** The gaps below were each seen on the built server, and are for the owner to decide.
