@@ -169,8 +169,7 @@ pub fn clue(picture: Picture, sight: View) -> Text {
     + "{sight.most_lit(picture.tiles)} of its {picture.tiles.size} tiles glint.\n"
 }
 
-// Whether a picture that's up, and that this visitor doesn't know, has its spot one pace from
-// `eye`.
+// Whether the picture is up, is hidden from this visitor, and has its spot one pace from `eye`.
 pub fn Finds.is_a_step_away(self, mosaic: Wall, number: Int, name: Name, eye: Spot) -> Bool {
   design = (mosaic.pictures.get(number) else return false).design
   not @is_known_to(name, number, design) and eye.paces_to(design.vantage.spot) == 1
