@@ -1,7 +1,10 @@
 # Notes
 
 ## Open questions
-None.
+- **What should a newcomer be told if their name may or may not have been saved?** They get `The
+  guest book can't be signed just now.` and no key, as when the save surely failed. If it was saved
+  after all, the name is taken for good once the server restarts, and nobody has its key. They lose
+  only the name, and can sign another. The reply could say so, or give the key just in case.
 
 ## Rules that must always hold
 1. A tile glints for me only when its tilt reflects a flame toward me.
@@ -101,6 +104,6 @@ None.
 - The hall holds 1,000 pictures at a time and 100,000 names, counting the founder's, and each name
   may find every picture.
 - Once the book is full, a new name is told so and turned away, even if its address has spent its
-  share or the disk is failing. "Just now" is only for a name that couldn't be saved.
+  share or the disk is failing. "Just now" is only for a name whose save failed or is in doubt.
 - An address may sign 500 names a day. Its quota of pictures refills through the day, and a restart
   resets both.
