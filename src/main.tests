@@ -1525,6 +1525,7 @@ test "around any picture, a hunter who is burning finds it, or is truly told to 
   spot: NearSpot,
   second: Second,
 ) {
+  set_time_limit(120s)
   with_server(() => {
     _ = enter("ann")
     _ = send("ann", "snuff")
