@@ -1,11 +1,5 @@
 # Notes
 
-## Open questions
-- **What should a newcomer be told if their name may or may not have been saved?** They get `The
-  guest book can't be signed just now.` and no key, as when the save surely failed. If it was saved
-  after all, the name is taken for good once the server restarts, and nobody has its key. They lose
-  only the name, and can sign another. The reply could say so, or give the key just in case.
-
 ## Rules that must always hold
 1. A tile glints for me only when its tilt reflects a flame toward me.
 2. While my picture is up, every dot of it glints from my spot at my moment.
@@ -71,7 +65,10 @@
   refusal (see rule 6).
 - A refused drawing stays in hand and costs no quota. Hanging it, or typing `draw`, clears it.
 - A `hang` or a removal that may or may not have been saved says so, and that the list may not show
-  which until the server restarts. One that surely failed says that the wall is untouched.
+  which until the server restarts. One that surely failed says that the wall is untouched, which
+  speaks only of the try that it answers.
+- A name whose save is in doubt gets `The guest book can't be signed just now.` and no key, and may
+  turn out to be taken after a restart.
 - A picture uses one tile for each dot. A fresh dot takes its cell's first free tile, even a freed one.
 - Two pictures have the same blank if it's in the same cell, for the same spot and moment.
 - Taking a picture down costs no quota, and gives none back. Its finds go with it.
