@@ -103,6 +103,14 @@ test "a name that can't be saved gets no key, and stays free" {
   })
 }
 
+test "a name whose save is in doubt gets no key" {
+  with_server(() => {
+    knock("cy")
+    set_disk_fault(:error)
+    expect send_last("cy", "cy") == "The guest book can't be signed just now.\n"
+  })
+}
+
 const door_help = "A name is 1 to 16 of a-z, 0-9, - and _. Type one to come in, or quit to leave.\n"
 const name_is_taken = "That name is taken. Add its key, or type another.\n"
 
@@ -587,6 +595,15 @@ test "a visitor walks inside the hall, and a mistyped line changes nothing" {
   })
 }
 
+test "a walk is 1 to 24 paces, and may end at the edge of the hall" {
+  with_server(() => {
+    _ = enter("ann")
+    expect send("ann", "left 25") == "A number of paces is from 1 to 24.\n> "
+    expect send("ann", "left 24") == "The hall isn't that big.\n> "
+    expect send("ann", "left 12").contains("You are at A13,")
+  })
+}
+
 // ## Looking
 
 test "the first picture shows from the entrance, while the visitor's candle burns there" {
@@ -647,6 +664,37 @@ test "a bad drawing is read to its end, and isn't replaced by an earlier one" {
     bad = each("draw Bad\nquit", "draw\n#", "draw Tall{"\n#".repeat(500)}")
     expect send("ann", "{bad}\nend\nhang A1 0")
       .ends_with("You have no drawing. Type: draw TITLE\n> ")
+  })
+}
+
+test "a drawing that's turned away is told just one of its flaws" {
+  with_server(() => {
+    _ = enter("ann")
+    (wide, long_title) = ("#".repeat(25), "A".repeat(41))
+    cases: List<(Text, List<Text>, Text)> = [
+      ("A", [wide], "That drawing is over 24 wide."),
+      ("A", List.filled(13, "#"), "That drawing is over 12 tall."),
+      ("A", List.filled(13, wide), "That drawing is over 12 tall."),
+      ("A", ["#x"], "That drawing has marks other than #, . and space."),
+      ("A", ["..."], "That drawing has no dots."),
+      ("A", [".".repeat(25)], "That drawing has no dots."),
+      (long_title, ["#x"], "A title is 1 to 40 plain ASCII characters."),
+    ]
+    for (title, rows, complaint) in cases {
+      _ = send("ann", "draw {title}")
+      expect send("ann", "{rows.join("\n")}\nend") == "{complaint}\n> "
+    }
+  })
+}
+
+test "a hang says what's wrong with its place, even with no drawing in hand" {
+  with_server(() => {
+    _ = enter("ann")
+    expect send("ann", "hang") == "Give a spot and a moment, such as M7 15.\n> "
+    expect send("ann", "hang Z1 10") == "A spot is from A1 to Y13. Type map.\n> "
+    expect send("ann", "hang H7 60") == "A moment is from 0 to 59.\n> "
+    expect send("ann", "hang H7 10 73 1") == "A column is from 1 to 72.\n> "
+    expect send("ann", "hang H7 10 1 19") == "A row is from 1 to 18.\n> "
   })
 }
 
@@ -742,6 +790,20 @@ test "a hunter feels the way to a picture, and learns its vantage only by seeing
     _ = send("bo again", pass)
     expect send("bo again", "list")
       .contains("by ann: H7 at moment 10 (1 finder)\nYou have found 2 of 7.")
+  })
+}
+
+test "a hunt goes on after a number that isn't up, and ends with no number" {
+  with_server(() => {
+    _ = enter("bo")
+    clue = "\nHunting \"The moon\": cold. 0 of its 41 tiles glint.\n"
+    expect send("bo", "hunt 2").contains(clue)
+    expect send("bo", "hunt 99") == no_such_picture
+    expect send("bo", "look").contains(clue)
+    for line in ["hunt", "look"] {
+      reply = send("bo", line)
+      expect reply.contains("You are at M13,") and not reply.contains("Hunting")
+    }
   })
 }
 
@@ -959,6 +1021,16 @@ test "the attendant's flame shows a picture at its moment, and not at another" {
   })
 }
 
+test "a wait for this very moment looks at once" {
+  with_server(() => {
+    _ = enter("bo")
+    set_clock("09:00:56")
+    reply = send("bo", "wait 56")
+    expect reply.starts_with("It's moment 56. Waiting for 56. Press Enter to stop.\n+--")
+    expect reply.contains("\nMoment 56. You are at M13,") and reply.ends_with("\n> ")
+  })
+}
+
 test "a watch stops at a find, and otherwise goes once around" {
   with_server(() => {
     _ = enter("ann")
@@ -982,6 +1054,21 @@ test "typing ends a watch, and a shutdown doesn't wait for one" {
     since = checkpoint()
     send_sigterm()
     expect since.exit_codes() == [0] and checkpoint().at - since.at < 1_000
+  })
+}
+
+test "quit says good night, and a shutdown tells everyone else that the hall is closing" {
+  with_server(() => {
+    for name in ["ann", "bo"] { _ = enter(name) }
+    expect send_last("bo", "quit") == "Good night, bo.\n"
+
+    knock("stranger")
+    expect send("ann", "watch").ends_with("Press Enter to stop.\n")
+    send_sigterm()
+    for connection in ["ann", "stranger"] {
+      reply = write_bytes(connection, "", 1s)
+      expect reply.bytes().utf8_lossy() == "The hall is closing.\n" and reply.is_closed()
+    }
   })
 }
 
@@ -1260,6 +1347,15 @@ test "a removal or a picture that may have been saved says that the list can't t
     set_disk_fault(:error)
     (line, what) = each(("remove 7 yes", "removal"), ("hang A1 0", "picture"))
     expect send("ann", line) == in_doubt(what)
+  })
+}
+
+test "a removal that's in doubt doesn't give the drawing back" {
+  with_server(() => {
+    _ = hang_the_heart()
+    set_disk_fault(:error)
+    expect send("ann", "remove 7 yes") == in_doubt("removal")
+    expect send("ann", "preview H7 10") == "You have no drawing. Type: draw TITLE\n> "
   })
 }
 
