@@ -16,6 +16,8 @@ import ./wall { Design, Title }
 
 with scenarios
 
+// ## The server
+
 const flags: [Str] = ["--listen", "127.0.0.1:8090", "--pictures-per-day", "3"]
 
 fn with_server(scenario: fn()) { scenarios.run(main, settings: flags, scenario) }
@@ -36,13 +38,52 @@ fn with_saved_wall(prepare: pure fn(edit State), scenario: fn()) {
   }, settings: flags, scenario)
 }
 
+// The guest's key is their name after "key-of-".
 fn add_guest(edit saved: State, name: Str) {
   _ = saved.guest_book.sign(Name.of(name) else panic("not a name"), "key-of-{name}")
 }
 
+// Starts the server again, with these options in place of the usual quota of three pictures.
+fn restart(options: [Str]) {
+  start((["--listen", "127.0.0.1:8090"][..] + options).map(word => "{word}"))
+}
+
+// Moves the clock to this time on 2027-01-07, in UTC. Its seconds are the moment.
+fn set_clock(time_of_day: Str) {
+  move_clock((time.parse("2027-01-07T{time_of_day}Z") else panic("not a time")) - Clock.now())
+}
+
+// ## A connection
+
 // Sends a line on the named connection, which stays open, and returns the reply.
 fn send(connection: Str, line: Str) -> Text {
   write_bytes(connection, "{line}\n", 10s).bytes().utf8_lossy()
+}
+
+// Sends a line, and reads on through pauses until the next prompt.
+fn send_and_wait(connection: Str, line: Str) -> Text {
+  reply = write_bytes_until(connection, "{line}\n", 70s, so_far => so_far.bytes().ends_with("> "))
+  reply.bytes().utf8_lossy()
+}
+
+// Sends a line that should end the connection, and returns the reply.
+fn send_last(connection: Str, line: Str) -> Text {
+  reply = write_bytes(connection, "{line}\n", 10s)
+  expect reply.is_closed()
+  reply.bytes().utf8_lossy()
+}
+
+// Sends a line whose reply has to wait for the disk.
+fn begin(connection: Str, line: Str) {
+  expect write_bytes(connection, "{line}\n", 1s).bytes().is_empty()
+}
+
+// Reads what comes next, without sending anything.
+fn reply_on(connection: Str) -> Text { write_bytes(connection, "", 20s).bytes().utf8_lossy() }
+
+// Connects, and reads the greeting.
+fn knock(connection: Str) {
+  expect write_bytes(connection, "", 1s).bytes().ends_with("if you've been before.\n")
 }
 
 // Signs the guest book on a connection of the same name, and returns the line that lets them back.
@@ -50,6 +91,50 @@ fn enter(name: Str) -> Text {
   (_, rest) = send(name, name).cut_text("another day, type: ")
   (rest else panic("{name} wasn't let in")).lines()[0]
 }
+
+// ## Pictures
+
+// The drawing's rows are separated by slashes.
+fn draw(name: Str, rows: Str) {
+  expect send(name, "draw Work of {name}\n{rows.replace("/", "\n")}\nend").contains("Now choose")
+}
+
+fn hang(name: Str, rows: Str, place: Str) -> Text {
+  draw(name, rows)
+  send(name, "hang {place}")
+}
+
+const draw_heart = "draw A heart\n.##.##.\n#######\n.#####.\n...#...\nend"
+
+// Ann comes in and hangs the heart, as picture 7. Returns the line that lets her back.
+fn hang_the_heart(place: Str = "H7 10") -> Text {
+  pass = enter("ann")
+  expect send("ann", "{draw_heart}\nhang {place}").contains("Hung as picture 7,")
+  pass
+}
+
+// Leaves Ann hunting the moon, with her candle where it will show once she goes to F6. Returns the
+// line that lets her back.
+fn stalk_the_moon() -> Text {
+  pass = enter("ann")
+  _ = send("ann", "go C9\ndrop\nhunt 2")
+  pass
+}
+
+// What glints in the wall's top left corner by a candle at M2, where the attendant is at moment 10.
+fn corner_from(name: Str, spot: Str) -> Text {
+  for line in ["go M2", "drop"] { _ = send(name, line) }
+  rows =
+    send(name, "go {spot}").lines()[1..3].map(row => row[1..5].replace("#", "*").replace(".", " "))
+  rows.join("/")
+}
+
+// ## Replies
+
+const no_such_picture = "There's no such picture. Type list.\n> "
+
+// What a hunter of picture 7 is told once it has come down.
+const down_notice = "Picture 7 has been taken down.\n"
 
 // ## The door
 
@@ -113,18 +198,6 @@ test "a name whose save is in doubt gets no key" {
 
 const door_help = "A name is 1 to 16 of a-z, 0-9, - and _. Type one to come in, or quit to leave.\n"
 const name_is_taken = "That name is taken. Add its key, or type another.\n"
-
-// Connects, and reads the greeting.
-fn knock(connection: Str) {
-  expect write_bytes(connection, "", 1s).bytes().ends_with("if you've been before.\n")
-}
-
-// Sends a line that should end the connection, and returns the reply.
-fn send_last(connection: Str, line: Str) -> Text {
-  reply = write_bytes(connection, "{line}\n", 10s)
-  expect reply.is_closed()
-  reply.bytes().utf8_lossy()
-}
 
 test "help at the door says what a name is, and waits for one" {
   with_server(() => {
@@ -629,19 +702,6 @@ test "a candle that was left or put out is lit again by carry, and moves with it
 
 // ## Hanging
 
-// The drawing's rows are separated by slashes.
-fn draw(name: Str, rows: Str) {
-  expect send(name, "draw Work of {name}\n{rows.replace("/", "\n")}\nend").contains("Now choose")
-}
-
-// What glints in the wall's top left corner by a candle at M2, where the attendant is at moment 10.
-fn corner_from(name: Str, spot: Str) -> Text {
-  for line in ["go M2", "drop"] { _ = send(name, line) }
-  rows =
-    send(name, "go {spot}").lines()[1..3].map(row => row[1..5].replace("#", "*").replace(".", " "))
-  rows.join("/")
-}
-
 test "a preview changes nothing, and the command that it offers hangs the drawing" {
   with_server(() => {
     _ = enter("ann")
@@ -805,13 +865,6 @@ test "a hunt goes on after a number that isn't up, and ends with no number" {
       expect reply.contains("You are at M13,") and not reply.contains("Hunting")
     }
   })
-}
-
-// Leaves Ann hunting the moon, with her candle where it will show once she goes to F6.
-fn stalk_the_moon() -> Text {
-  pass = enter("ann")
-  _ = send("ann", "go C9\ndrop\nhunt 2")
-  pass
 }
 
 test "a find that can't be saved doesn't give the vantage, and the hunt goes on" {
@@ -1002,12 +1055,6 @@ test "a preview, a refusal and a glimpse show a hidden picture's tiles, but none
 
 // ## Standing still
 
-// Sends a line, and reads on through pauses until the next prompt.
-fn send_and_wait(connection: Str, line: Str) -> Text {
-  reply = write_bytes_until(connection, "{line}\n", 70s, so_far => so_far.bytes().ends_with("> "))
-  reply.bytes().utf8_lossy()
-}
-
 test "the attendant's flame shows a picture at its moment, and not at another" {
   with_server(() => {
     _ = enter("ann")
@@ -1131,25 +1178,11 @@ test "one name in the hall twice at once finds a picture once" {
 
 // ## Taking down
 
-const draw_heart = "draw A heart\n.##.##.\n#######\n.#####.\n...#...\nend"
-const no_such_picture = "There's no such picture. Type list.\n> "
 const no_right = "Only its artist or the keeper can take that picture down.\n> "
 const in_hand = "Its drawing is in your hand.\n> "
 
 fn is_down(number: Int, freed: Int, kept: Int) -> Text {
   "Picture {number} is down. Tiles freed: {freed}. Kept for other pictures: {kept}.\n"
-}
-
-// Ann comes in and hangs the heart, as picture 7. Returns the line that lets her back.
-fn hang_the_heart(place: Str = "H7 10") -> Text {
-  pass = enter("ann")
-  expect send("ann", "{draw_heart}\nhang {place}").contains("Hung as picture 7,")
-  pass
-}
-
-fn hang(name: Str, rows: Str, place: Str) -> Text {
-  draw(name, rows)
-  send(name, "hang {place}")
 }
 
 // The wall's rows as they glint by the attendant's flame alone.
@@ -1205,10 +1238,6 @@ test "a shared blank stays reserved until its last picture is down" {
     expect send("bo", "remove 8 yes") == is_down(8, 2, 0) + in_hand
     expect send("cy", "preview H7 10 2 1").starts_with("#\n")
   })
-}
-
-fn restart(options: [Str]) {
-  start((["--listen", "127.0.0.1:8090"][..] + options).map(word => "{word}"))
 }
 
 test "a full cell takes another dot once one of its tiles is freed" {
@@ -1411,8 +1440,6 @@ test "however the disk fails, a reply is true after a restart, or says not to tr
 
 // ## Hunting a picture that comes down
 
-const notice = "Picture 7 has been taken down.\n"
-
 test "a picture's finds go with it, and its hunter is told once" {
   with_server(() => {
     _ = hang_the_heart()
@@ -1423,7 +1450,7 @@ test "a picture's finds go with it, and its hunter is told once" {
     expect send("ann", "remove 7 yes") == is_down(7, 17, 0) + in_hand
 
     told = send("cy", "look")
-    expect told.lines()[21] == notice.trim() and not told.contains("Hunting")
+    expect told.lines()[21] == down_notice.trim() and not told.contains("Hunting")
     after = send("cy", "look")
     expect not after.contains("taken down") and not after.contains("Hunting")
     expect send("cy", "hunt 7") == no_such_picture
@@ -1440,25 +1467,18 @@ test "a hunter who is watching or waiting is told once, even if the wall looks t
     _ = enter("cy")
     _ = send("cy", "snuff\ngo Y1\nhunt 7")
     _ = send_and_wait("cy", "wait 0")
-    (line, ending) = each(("watch", "full circle.\n> "), ("wait 5", "{notice}> "))
+    (line, ending) = each(("watch", "full circle.\n> "), ("wait 5", "{down_notice}> "))
     _ = send("cy", line)
     _ = send("ann", "remove 7 yes")
 
     soon = write_bytes("cy", "", if line == "watch" { 1s } else { 5s }).bytes().utf8_lossy()
-    expect soon.contains(notice)
+    expect soon.contains(down_notice)
     wait(1m)
     sent = soon + write_bytes("cy", "", 1s).bytes().utf8_lossy()
-    expect sent.count(notice) == 1 and not sent.contains("Hunting") and sent.ends_with(ending)
+    expect sent.count(down_notice) == 1 and not sent.contains("Hunting") and sent.ends_with(ending)
     expect not send("cy", "look").contains("taken down")
   })
 }
-
-// Sends a line whose reply has to wait for the disk.
-fn begin(connection: Str, line: Str) {
-  expect write_bytes(connection, "{line}\n", 1s).bytes().is_empty()
-}
-
-fn reply_on(connection: Str) -> Text { write_bytes(connection, "", 20s).bytes().utf8_lossy() }
 
 test "a picture that comes down while its find is being saved isn't announced" {
   with_server(() => {
@@ -1473,7 +1493,7 @@ test "a picture that comes down while its find is being saved isn't announced" {
     expect reply_on("ann").starts_with("Picture 7 is down.")
     reply = reply_on("bo")
     expect reply.lines()[21..] == [
-      notice.trim(),
+      down_notice.trim(),
       `You glimpse "A ship" (hunt 6), meant to be seen from elsewhere.`,
       `You found 8. "Work of ann" by ann: H7 at moment 10!`,
       "> ",
@@ -1509,7 +1529,7 @@ test "a watch goes on if the picture that it would have found comes down first" 
     expect send("ann", "remove 7 yes").starts_with("Picture 7 is down.")
     wait(1m)
     sent = reply_on("bo")
-    expect sent.count(notice) == 1 and not sent.contains("You found")
+    expect sent.count(down_notice) == 1 and not sent.contains("You found")
     expect sent.ends_with("full circle.\n> ")
   })
 }
@@ -1521,7 +1541,7 @@ test "when a picture is found and taken down at once, its hunter hears of one or
     _ = send("bo", "go M2\ndrop\nhunt 7")
     lines = [("bo", "go H7"), ("ann", "remove 7 yes")]
     replies = simulate(only: [], () => tasks.map(lines, ((name, line)) => send(name, line)))
-    expect replies[0].contains("You found 7.") != replies[0].contains(notice)
+    expect replies[0].contains("You found 7.") != replies[0].contains(down_notice)
     expect replies[1] == is_down(7, 17, 0) + in_hand and stored_rows("finds.finds").size == 2
     expect not send("bo", "look").contains("taken down")
   })
@@ -1593,7 +1613,7 @@ test "a watch that's stopped, or whose picture comes down, ends with no advice" 
     wait(10s)
     _ = send("ann", "remove 7 yes")
     sent = rest_of_watch("bo")
-    expect sent.count(notice) == 1 and sent.ends_with("\n{full_circle}> ")
+    expect sent.count(down_notice) == 1 and sent.ends_with("\n{full_circle}> ")
   })
 }
 
@@ -1732,10 +1752,6 @@ test "an emptied wall stays empty, and taking down neither costs quota nor gives
 // ## Finders
 
 const nobody = "Nobody has found it yet.\n> "
-
-fn set_clock(time_of_day: Str) {
-  move_clock((time.parse("2027-01-07T{time_of_day}Z") else panic("not a time")) - Clock.now())
-}
 
 fn found_by(name: Str, time_of_day: Str) -> Text {
   "Found by {name} on 2027-01-07 at {time_of_day} UTC.\n"
