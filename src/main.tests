@@ -94,6 +94,10 @@ fn enter(name: Str) -> Text {
 
 // ## Pictures
 
+// The lines that leave a candle at M2, where the attendant is at moment 10. Most scenes hang their
+// pictures for that moment, and by this candle they show at any time, with no need to wait.
+const light_moment_10 = "go M2\ndrop"
+
 // The drawing's rows are separated by slashes.
 fn draw(name: Str, rows: Str) {
   expect send(name, "draw Work of {name}\n{rows.replace("/", "\n")}\nend").contains("Now choose")
@@ -121,9 +125,9 @@ fn stalk_the_moon() -> Text {
   pass
 }
 
-// What glints in the wall's top left corner by a candle at M2, where the attendant is at moment 10.
+// What glints in the wall's top left corner at moment 10.
 fn corner_from(name: Str, spot: Str) -> Text {
-  for line in ["go M2", "drop"] { _ = send(name, line) }
+  _ = send(name, light_moment_10)
   rows =
     send(name, "go {spot}").lines()[1..3].map(row => row[1..5].replace("#", "*").replace(".", " "))
   rows.join("/")
@@ -837,7 +841,7 @@ test "a hunter feels the way to a picture, and learns its vantage only by seeing
     expect send("bo", "hunt 8").contains("no such picture")
     expect send("bo", "hunt 7")
       .ends_with("Hunting \"Work of ann\": cool. 0 of its 4 tiles glint.\n> ")
-    expect send("bo", "go M2\ndrop\ngo H12").contains(": warm.")
+    expect send("bo", "{light_moment_10}\ngo H12").contains(": warm.")
     expect send("bo", "go H9").contains(`You glimpse "Work of ann" (hunt 7), meant to be seen from`)
     expect send("bo", "list").contains("by ann: hidden")
     expect send("bo", "go H7")
@@ -944,7 +948,7 @@ fn lines_about(title: Str) -> List<Text> {
   with_server(() => {
     for name in ["ann", "bo"] { _ = enter(name) }
     sent.add(send("ann", "draw {title}\n####\nend\npreview H7 10\nhang H7 10\nlist\nhunt 7\nmap"))
-    sent.add(send("bo", "list\nhunt 7\ngo M2\ndrop\ngo H9\nmap\ngo H7\nlist"))
+    sent.add(send("bo", "list\nhunt 7\n{light_moment_10}\ngo H9\nmap\ngo H7\nlist"))
   })
 
   sent.lines().map(line => "{line}")
@@ -1135,7 +1139,7 @@ test "a friend's candle can show a picture, until the friend leaves" {
   with_server(() => {
     _ = enter("ann")
     draw("ann", "####")
-    _ = send("ann", "hang H7 10 1 1\ngo M2")
+    _ = send("ann", "hang H7 10 1 1\ngo M2")  // Her candle is where moment 10's flame would be.
 
     _ = enter("bo")
     seen = send("bo", "snuff\ngo H7")
@@ -1153,10 +1157,10 @@ test "where your candle and a friend's light one cell, it shows as yours" {
   with_server(() => {
     _ = enter("ann")
     draw("ann", "####")
-    _ = send("ann", "hang H7 10 1 1\ngo M2")
+    _ = send("ann", "hang H7 10 1 1\ngo M2")  // Her candle is where moment 10's flame would be.
 
     _ = enter("bo")
-    _ = send("bo", "go M2\ndrop\ngo H7")
+    _ = send("bo", "{light_moment_10}\ngo H7")
     expect send_and_wait("bo", "wait 40").contains("\n|**** ")
     expect send("bo", "snuff").contains("\n|.... ")
     expect send_and_wait("bo", "wait 10").contains("\n|#### ")
@@ -1444,7 +1448,7 @@ test "a picture's finds go with it, and its hunter is told once" {
   with_server(() => {
     _ = hang_the_heart()
     for name in ["bo", "cy"] { _ = enter(name) }
-    expect send("bo", "go M2\ndrop\ngo H7").contains("You found 7.")
+    expect send("bo", "{light_moment_10}\ngo H7").contains("You found 7.")
     expect send("bo", "list").contains("You have found 2 of 7.")
     expect send("cy", "hunt 7").contains(`Hunting "A heart"`)
     expect send("ann", "remove 7 yes") == is_down(7, 17, 0) + in_hand
@@ -1485,7 +1489,7 @@ test "a picture that comes down while its find is being saved isn't announced" {
     _ = hang_the_heart()
     _ = hang("ann", "#", "H7 10 1 1")
     _ = enter("bo")
-    _ = send("bo", "go M2\ndrop\nhunt 7")
+    _ = send("bo", "{light_moment_10}\nhunt 7")
     set_disk_fault(:slow(3s))
     begin("ann", "remove 7 yes")
     begin("bo", "go H7")
@@ -1508,7 +1512,7 @@ test "a look that waits to save one find doesn't glimpse a picture that comes do
     _ = hang_the_heart()
     expect hang("ann", "#", "H9 10 1 1").contains("Hung")
     _ = enter("bo")
-    _ = send("bo", "go M2\ndrop")
+    _ = send("bo", light_moment_10)
     is_removed = each(false, true)
     set_disk_fault(:slow(3s))
     if is_removed { begin("ann", "remove 7 yes") }
@@ -1538,7 +1542,7 @@ test "when a picture is found and taken down at once, its hunter hears of one or
   with_server(() => {
     _ = hang_the_heart()
     _ = enter("bo")
-    _ = send("bo", "go M2\ndrop\nhunt 7")
+    _ = send("bo", "{light_moment_10}\nhunt 7")
     lines = [("bo", "go H7"), ("ann", "remove 7 yes")]
     replies = simulate(only: [], () => tasks.map(lines, ((name, line)) => send(name, line)))
     expect replies[0].contains("You found 7.") != replies[0].contains(down_notice)
@@ -1778,7 +1782,7 @@ test "finders come with the times of their finds, which no second sight or resta
     _ = send("cy", "snuff\ngo H7")
     expect send_and_wait("cy", "wait 10").contains("You found 7.")
     set_clock("09:38:25")
-    expect send("bo", "go M2\ndrop\ngo H7").contains("You found 7.")
+    expect send("bo", "{light_moment_10}\ngo H7").contains("You found 7.")
 
     reply = "7. \"A heart\" by ann: H7 at moment 10 (2 finders)\n"
       + "Found by cy on 2027-01-07 at 09:38:10 UTC.\n"
@@ -1833,7 +1837,7 @@ test "a picture that's down has no finders to show, and starts afresh if it's hu
   with_server(() => {
     _ = hang_the_heart()
     _ = enter("bo")
-    expect send("bo", "go M2\ndrop\ngo H7").contains("You found 7.")
+    expect send("bo", "{light_moment_10}\ngo H7").contains("You found 7.")
     expect send("ann", "remove 7 yes").starts_with("Picture 7 is down.")
     for name in ["ann", "bo"] { expect send(name, "finders 7") == no_such_picture }
     expect send("ann", "hang H7 10").contains("Hung as picture 8,")
@@ -1885,7 +1889,7 @@ test "a visitor who hasn't found a picture is told who has, but no time, until h
       == "7. \"A heart\" by ann: hidden (1 finder)\nFound by cy at a hidden time.\n> "
     expect send("artist", "finders 7").ends_with("{found_by("cy", "09:38:10")}> ")
 
-    _ = send("hunter", "go M2\ndrop\ngo H7")
+    _ = send("hunter", "{light_moment_10}\ngo H7")
     expect send("hunter", "finders 7").contains(found_by("cy", "09:38:10"))
   })
 }
@@ -1912,7 +1916,7 @@ test "the finders read the same for two hidden moments, even on either side of m
 test "asking for the finders finds nothing and saves nothing, even where a look would" {
   with_server(() => {
     _ = enter("bo")
-    _ = send("bo", "go M2\ndrop\ngo H7")
+    _ = send("bo", "{light_moment_10}\ngo H7")
     _ = hang_the_heart()
     finds = stored_rows("finds.finds")
     set_clock("09:38:10")
@@ -1957,7 +1961,7 @@ test "while hunters race and the picture comes down, the finders add up to the c
     _ = send("twin", hang_the_heart())
     for name in ["bo", "cy"] {
       _ = enter(name)
-      _ = send(name, "go M2\ndrop")
+      _ = send(name, light_moment_10)
     }
 
     asking = "finders 7\n".repeat(6).trim()
