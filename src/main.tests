@@ -12,7 +12,7 @@ import ./guests { Name }
 import ./hall { Heading, Second, Spot }
 import ./samples { design }
 import ./state { State }
-import ./wall { Design, Title }
+import ./wall { Design }
 
 with scenarios
 
@@ -20,10 +20,10 @@ with scenarios
 
 const flags: [Str] = ["--listen", "127.0.0.1:8090", "--pictures-per-day", "3"]
 
-fn with_server(scenario: fn()) { scenarios.run(main, settings: flags, scenario) }
+pub fn with_server(scenario: fn()) { scenarios.run(main, settings: flags, scenario) }
 
 // Saves a new wall with what `prepare` adds to it, and then starts the server on that.
-fn with_saved_wall(prepare: pure fn(edit State), scenario: fn()) {
+pub fn with_saved_wall(prepare: pure fn(edit State), scenario: fn()) {
   scenarios.run(() => {
     with saved_state.Store = database.open_in("data") {
       database.change(rules.no_caller(), (saved, _) => {
@@ -39,55 +39,55 @@ fn with_saved_wall(prepare: pure fn(edit State), scenario: fn()) {
 }
 
 // The guest's key is their name after "key-of-".
-fn add_guest(edit saved: State, name: Str) {
+pub fn add_guest(edit saved: State, name: Str) {
   _ = saved.guest_book.sign(Name.of(name) else panic("not a name"), "key-of-{name}")
 }
 
 // Starts the server again, with these options in place of the usual quota of three pictures.
-fn restart(options: [Str]) {
+pub fn restart(options: [Str]) {
   start((["--listen", "127.0.0.1:8090"][..] + options).map(word => "{word}"))
 }
 
 // Moves the clock to this time on 2027-01-07, in UTC. Its seconds are the moment.
-fn set_clock(time_of_day: Str) {
+pub fn set_clock(time_of_day: Str) {
   move_clock((time.parse("2027-01-07T{time_of_day}Z") else panic("not a time")) - Clock.now())
 }
 
 // ## A connection
 
 // Sends a line on the named connection, which stays open, and returns the reply.
-fn send(connection: Str, line: Str) -> Text {
+pub fn send(connection: Str, line: Str) -> Text {
   write_bytes(connection, "{line}\n", 10s).bytes().utf8_lossy()
 }
 
 // Sends a line, and reads on through pauses until the next prompt.
-fn send_and_wait(connection: Str, line: Str) -> Text {
+pub fn send_and_wait(connection: Str, line: Str) -> Text {
   reply = write_bytes_until(connection, "{line}\n", 70s, so_far => so_far.bytes().ends_with("> "))
   reply.bytes().utf8_lossy()
 }
 
 // Sends a line that should end the connection, and returns the reply.
-fn send_last(connection: Str, line: Str) -> Text {
+pub fn send_last(connection: Str, line: Str) -> Text {
   reply = write_bytes(connection, "{line}\n", 10s)
   expect reply.is_closed()
   reply.bytes().utf8_lossy()
 }
 
 // Sends a line whose reply has to wait for the disk.
-fn begin(connection: Str, line: Str) {
+pub fn begin(connection: Str, line: Str) {
   expect write_bytes(connection, "{line}\n", 1s).bytes().is_empty()
 }
 
 // Reads what comes next, without sending anything.
-fn reply_on(connection: Str) -> Text { write_bytes(connection, "", 20s).bytes().utf8_lossy() }
+pub fn reply_on(connection: Str) -> Text { write_bytes(connection, "", 20s).bytes().utf8_lossy() }
 
 // Connects, and reads the greeting.
-fn knock(connection: Str) {
+pub fn knock(connection: Str) {
   expect write_bytes(connection, "", 1s).bytes().ends_with("if you've been before.\n")
 }
 
 // Signs the guest book on a connection of the same name, and returns the line that lets them back.
-fn enter(name: Str) -> Text {
+pub fn enter(name: Str) -> Text {
   (_, rest) = send(name, name).cut_text("another day, type: ")
   (rest else panic("{name} wasn't let in")).lines()[0]
 }
@@ -96,14 +96,14 @@ fn enter(name: Str) -> Text {
 
 // The lines that leave a candle at M2, where the attendant is at moment 10. Most scenes hang their
 // pictures for that moment, and by this candle they show at any time, with no need to wait.
-const light_moment_10 = "go M2\ndrop"
+pub const light_moment_10 = "go M2\ndrop"
 
 // The drawing's rows are separated by slashes.
-fn draw(name: Str, rows: Str) {
+pub fn draw(name: Str, rows: Str) {
   expect send(name, "draw Work of {name}\n{rows.replace("/", "\n")}\nend").contains("Now choose")
 }
 
-fn hang(name: Str, rows: Str, place: Str) -> Text {
+pub fn hang(name: Str, rows: Str, place: Str) -> Text {
   draw(name, rows)
   send(name, "hang {place}")
 }
@@ -111,7 +111,7 @@ fn hang(name: Str, rows: Str, place: Str) -> Text {
 const draw_heart = "draw A heart\n.##.##.\n#######\n.#####.\n...#...\nend"
 
 // Ann comes in and hangs the heart, as picture 7. Returns the line that lets her back.
-fn hang_the_heart(place: Str = "H7 10") -> Text {
+pub fn hang_the_heart(place: Str = "H7 10") -> Text {
   pass = enter("ann")
   expect send("ann", "{draw_heart}\nhang {place}").contains("Hung as picture 7,")
   pass
@@ -119,14 +119,14 @@ fn hang_the_heart(place: Str = "H7 10") -> Text {
 
 // Leaves Ann hunting the moon, with her candle where it will show once she goes to F6. Returns the
 // line that lets her back.
-fn stalk_the_moon() -> Text {
+pub fn stalk_the_moon() -> Text {
   pass = enter("ann")
   _ = send("ann", "go C9\ndrop\nhunt 2")
   pass
 }
 
 // What glints in the wall's top left corner at moment 10.
-fn corner_from(name: Str, spot: Str) -> Text {
+pub fn corner_from(name: Str, spot: Str) -> Text {
   _ = send(name, light_moment_10)
   rows =
     send(name, "go {spot}").lines()[1..3].map(row => row[1..5].replace("#", "*").replace(".", " "))
@@ -135,430 +135,12 @@ fn corner_from(name: Str, spot: Str) -> Text {
 
 // ## Replies
 
-const no_such_picture = "There's no such picture. Type list.\n> "
+pub const no_such_picture = "There's no such picture. Type list.\n> "
 
 // What a hunter of picture 7 is told once it has come down.
-const down_notice = "Picture 7 has been taken down.\n"
-
-// ## The door
-
-test "a name needs its key, even after a power failure" {
-  with_server(() => {
-    pass = enter("ann")
-    power_loss()
-    start([])
-    expect send("thief", "Ann").contains("That name is taken.")
-
-    reply = write_bytes("thief", "ann 0123\n", 1s)
-    expect reply.bytes().starts_with("That isn't the key") and reply.is_closed()
-    expect send("again", pass).contains("Welcome back, ann.")
-  })
-}
-
-test "a line that isn't a name closes the connection" {
-  with_server(() => {
-    line = each("a b c", "ann!", "seventeen-letters", "\u{1b}[2J")
-    reply = write_bytes("stranger", "{line}\nann\n", 1s)
-    expect reply.bytes().ends_with("A name is 1 to 16 of a-z, 0-9, - and _.\n")
-      and reply.is_closed()
-  })
-}
-
-test "when three ask for one name at once, one gets it" {
-  with_server(() => {
-    replies = simulate(only: [], () => tasks.map_index(3, i => send("client-{i}", "ann")))
-    expect replies.count(reply => reply.contains("Welcome, ann.")) == 1
-  })
-}
-
-test "a key is no use with another name, or with one that was never signed" {
-  with_server(() => {
-    key = copy enter("ann").words().list()[1]
-    _ = enter("bo")
-    reply = write_bytes("thief", "{each("bo", "cy", "the-founder")} {key}\n", 1s)
-    expect reply.bytes().ends_with("That isn't the key to that name. A name is one word.\n")
-      and reply.is_closed()
-  })
-}
-
-test "a name that can't be saved gets no key, and stays free" {
-  with_server(() => {
-    set_disk_fault(:full)
-    reply = write_bytes("first try", "ann\n", 10s)
-    expect reply.bytes().ends_with("The guest book can't be signed just now.\n")
-      and reply.is_closed()
-    set_disk_fault(:ok)
-    expect send("second try", "ann").contains("Welcome, ann.")
-  })
-}
-
-test "a name whose save is in doubt gets no key" {
-  with_server(() => {
-    knock("cy")
-    set_disk_fault(:error)
-    expect send_last("cy", "cy") == "The guest book can't be signed just now.\n"
-  })
-}
-
-const door_help = "A name is 1 to 16 of a-z, 0-9, - and _. Type one to come in, or quit to leave.\n"
-const name_is_taken = "That name is taken. Add its key, or type another.\n"
-
-test "help at the door says what a name is, and waits for one" {
-  with_server(() => {
-    knock("ann")
-    for line in ["help", "?", " HELP "] { expect send("ann", line) == door_help }
-    expect send("ann", "ann").starts_with("Welcome, ann. To come back another day, type: ann ")
-  })
-}
-
-test "quit at the door says good night, to each who types it" {
-  with_server(() => {
-    for (connection, line) in [("first", "Quit"), ("second", "quit")] {
-      knock(connection)
-      expect send_last(connection, line) == "Good night.\n"
-    }
-  })
-}
-
-test "help and quit work after a name that's taken" {
-  with_server(() => {
-    knock("ann")
-    expect send("ann", "the-founder") == name_is_taken
-    expect send("ann", "help") == door_help
-    expect send_last("ann", "quit") == "Good night.\n"
-  })
-}
-
-test "a guest who is already named help or quit comes in by their key" {
-  with_saved_wall(
-    saved => {
-      for name in ["help", "quit"] { add_guest(edit saved, name) }
-    },
-    () => {
-      for name in ["help", "quit"] {
-        knock(name)
-        expect send(name, "{name} key-of-{name}").starts_with("Welcome back, {name}.\n")
-      }
-
-      for connection in ["asker", "leaver"] { knock(connection) }
-      expect send("asker", "help") == door_help
-      expect send("asker", "helper").starts_with("Welcome, helper.")
-      expect send_last("leaver", "quit") == "Good night.\n"
-    },
-  )
-}
-
-// How a word is typed: which letters are capitals, and the spaces around it.
-type Gap = Int where 0 <= it <= 2
-data Typing { capitals: [Bool; 4], before: Gap, after: Gap, has_tab: Bool, has_return: Bool }
-
-fn Typing.of(self, word: Str) -> Text {
-  var line = (if @has_tab { "\t" } else { "" }) + " ".repeat(@before)
-  for at, letter in word.bytes {
-    line.push(if @capitals[at] { letter.upper_ascii() } else { letter })
-  }
-
-  line + " ".repeat(@after) + if @has_return { "\r" } else { "" }
-}
-
-// Each kind of line after which the door still waits.
-table Dawdle | word: Str | answer: Str {
-  help       | "help"    | door_help
-  question   | "?"       | door_help
-  taken      | "bo"      | name_is_taken
-  blank      | ""        | ""
-}
-
-test "however and whenever they're typed at the door, help and quit save nothing" (
-  lines: [(Dawdle, Typing); 4],
-  leaving: Typing,
-) {
-  with_server(() => {
-    _ = enter("bo")
-    book = stored_rows("guest_book.guests")
-    expect book.size == 2
-
-    knock("ann")
-    for (dawdle, typing) in lines { expect send("ann", typing.of(dawdle.word)) == dawdle.answer }
-    expect send_last("ann", leaving.of("quit")) == "Good night.\n"
-    expect stored_rows("guest_book.guests") == book
-  })
-}
-
-test "help, ? or quit with another word is read as a name and a key" {
-  with_server(() => {
-    knock("ann")
-    (line, reply) = each(("help me", wrong_key), ("quit now", wrong_key), ("? ?", bad_name))
-    expect send_last("ann", line) == reply
-  })
-}
-
-// ## A key on its own
-
-const wrong_key = "That isn't the key to that name. A name is one word.\n"
-const bad_name = "A name is 1 to 16 of a-z, 0-9, - and _.\n"
-
-// Signs the guest book, and returns just the key.
-fn key_for(name: Str) -> Text { enter(name).words().list()[1] }
-
-// Connects, and is told of each of these names that it's taken.
-fn try_taken(connection: Str, names: [Str]) {
-  knock(connection)
-  for name in names { expect send(connection, name) == name_is_taken }
-}
-
-test "a guest who is told that their name is taken comes in by its key alone" {
-  with_server(() => {
-    key = key_for("ann")
-    try_taken("back", ["ann"])
-    reply = send("back", key)
-    expect reply.starts_with("Welcome back, ann.\n+--") and reply.ends_with("{first_hint}> ")
-    expect not reply.contains(key)
-  })
-}
-
-test "a key alone is for the last name that was taken, whatever help or blank lines came since" {
-  with_server(() => {
-    key = key_for("ann")
-    _ = enter("bo")
-    try_taken("back", ["bo", "Ann"])
-    expect send("back", "help") == door_help and send("back", "") == ""
-    expect send("back", key.upper_ascii()).starts_with("Welcome back, ann.\n")
-  })
-}
-
-test "a wrong key alone ends the connection, as it does with its name" {
-  with_server(() => {
-    key = key_for("ann")
-    _ = enter("bo")
-    (names, size) = each(("ann bo", 32), ("ann", 17), ("the-founder", 32))
-    try_taken("thief", names.words().list())
-    expect send_last("thief", key[..size]) == wrong_key
-  })
-}
-
-test "a lone word is no key with no name taken on that connection, or with 16 characters or fewer" {
-  with_server(() => {
-    key = key_for("ann")
-    try_taken("namesake", ["ann"])
-    knock("hasty")
-    expect send_last("hasty", key) == bad_name
-
-    try_taken("stranger", ["ann"])
-    expect send_last("stranger", each("an!", "é".repeat(16))) == bad_name
-    expect send("namesake", "abcdefghijklmnop").starts_with("Welcome, abcdefghijklmnop. ")
-  })
-}
-
-// What's typed before a key. Ann and Bo have signed.
-table Lead | typed: Str    | answer: Str {
-  ann      | "Ann"         | name_is_taken
-  bo       | "bo"          | name_is_taken
-  founder  | "the-founder" | name_is_taken
-  help     | "help"        | door_help
-  question | "?"           | door_help
-  blank    | ""            | ""
-}
-
-// What's typed as a key: a guest's own, or something else of more than 16 characters.
-type KeySize = Int where 17 <= it < 32
-type Offer = whole | capitals | padded | start(KeySize) | longer | junk(KeySize)
-
-fn Offer.of(self, key: Str) -> Text {
-  match self {
-    :whole => key
-    :capitals => key.upper_ascii()
-    :padded => " \t{key} \r"
-    :start(size) => key[..size]
-    :longer => "{key}0"
-    :junk(size) => "é".repeat(size)
-  }
-}
-
-test "after any talk at the door, a key lets in just its owner, alone as it does with the name" (
-  leads: List<Lead>,
-  is_anns_key: Bool,
-  offer: Offer,
-) {
-  with_server(() => {
-    (anns_key, bos_key) = (key_for("ann"), key_for("bo"))
-    (owner, key) = if is_anns_key { ("ann", anns_key) } else { ("bo", bos_key) }
-    book = stored_rows("guest_book.guests")
-
-    for connection in ["alone", "with name"] { knock(connection) }
-    for lead in leads { expect send("alone", lead.typed) == lead.answer }
-    if leads.last_where(lead => lead.answer == name_is_taken) is some(taken) {
-      name = taken.typed.lower_ascii()
-      lines = [("alone", offer.of(key)), ("with name", "{name} {offer.of(key)}")]
-      for (connection, line) in lines {
-        if name == owner and offer is :whole | :capitals | :padded {
-          expect send(connection, line).starts_with("Welcome back, {owner}.\n")
-        } else {
-          expect send_last(connection, line) == wrong_key
-        }
-      }
-    } else {
-      expect send_last("alone", offer.of(key)) == bad_name
-    }
-
-    expect stored_rows("guest_book.guests") == book
-  })
-}
-
-// ## A newcomer's key
-
-const first_hint = "Pictures are hidden in the gold. Type help.\n"
-
-test "a newcomer's key comes again just before their first prompt, and at no other time" {
-  with_server(() => {
-    (name, width) = each(("ann", 66), ("abcdefghijklmnop", 79))
-    knock("new")
-    reply = send("new", name)
-    key = copy reply.lines()[0].last_bytes(32)
-    reminder = "Write this down to come back: {name} {key}"
-    expect reply.starts_with("Welcome, {name}. To come back another day, type: {name} {key}\n+--")
-    expect reply.ends_with("{first_hint}{reminder}\n> ") and reminder.size == width
-    expect not send("new", "look").contains(key)
-
-    knock("back")
-    again = send("back", "{name} {key}")
-    expect again.starts_with("Welcome back, {name}.\n+--") and again.ends_with("{first_hint}> ")
-    expect not again.contains(key)
-  })
-}
-
-// The rows that a window of 80 by 24 still shows once it has been sent this. Long lines wrap.
-fn on_screen(sent: Str) -> List<Text> {
-  var rows = List<Text>()
-  for line in sent.lines() {
-    for at in 0..max(line.size, 1) by 80 { rows.push(line[at..].first_bytes(80)) }
-  }
-
-  copy rows.last_items(24)
-}
-
-// Each picture that's found on coming in adds a line to the first look.
-type NameSize = Int where 1 <= it <= 16
-type ExtraFinds = Int where 0 <= it <= 30
-
-test "whatever the first look shows, what lets a newcomer back is on one row of their screen" (
-  size: NameSize,
-  extra_finds: ExtraFinds,
-  title: Title,
-  is_turned_back_first: Bool,
-) {
-  with_saved_wall(
-    saved => {
-      for _ in 0..extra_finds {
-        _ = saved.wall.hang(Design { ..design("###", "M13", 40, top: 0), title }) catch e {
-          panic("{e}")
-        }
-      }
-    },
-    () => {
-      name = "n".repeat(size)
-      if is_turned_back_first { _ = send("new", "help\nthe-founder") }
-      reply = send("new", name)
-      expect reply.count("\nYou found ") == 1 + extra_finds and reply.ends_with("\n> ")
-
-      row = on_screen(reply).first_where(row => row.contains(": {name} "))
-        else panic("their name and key are out of sight")
-      (_, key) = row.cut_text(": {name} ")
-      expect send("back", "{name} {key else ""}").contains("Welcome back, {name}.")
-    },
-  )
-}
+pub const down_notice = "Picture 7 has been taken down.\n"
 
 // ## Limits
-
-// Tries a new name on a connection of its own, and leaves.
-fn can_sign(name: Str) -> Bool {
-  reply = send(name, "{name}\nquit")
-  close(name)
-  if reply.contains("Welcome, {name}.") { return true }
-
-  expect reply.ends_with("Your address has signed too many names today.\n")
-  false
-}
-
-test "an address can sign 500 names a day, and its old names still work after that" {
-  set_time_limit(120s)
-  with_server(() => {
-    pass = enter("ann")
-    for number in 2..=500 { expect can_sign("guest-{number}") }
-    expect not can_sign("late")
-    expect send("ann again", pass).contains("Welcome back, ann.")
-
-    wait(23h + 50m)
-    expect not can_sign("late")
-    wait(20m)
-    expect can_sign("late")
-  })
-}
-
-test "help and quit don't use an address's share of names, and work when it's spent" {
-  set_time_limit(120s)
-  with_server(() => {
-    for number in 1..=500 {
-      expect send_last("asker {number}", "help\n?\nquit").ends_with("{door_help}Good night.\n")
-      expect can_sign("guest-{number}")
-    }
-
-    expect not can_sign("late")
-    expect send_last("asker", "help\nquit").ends_with("{door_help}Good night.\n")
-  })
-}
-
-// Starts the server with this many names in the book, counting the founder's.
-fn with_names(count: Int, scenario: fn()) {
-  with_saved_wall(saved => {
-    for number in 2..=count { add_guest(edit saved, "old-{number}") }
-  }, scenario)
-}
-
-test "the 100,000th name is signed, and the next is told that the book is full" {
-  set_time_limit(120s)
-  with_names(99_999, () => {
-    pass = enter("last")
-    knock("late")
-    expect send_last("late", "late") == "The guest book is full.\n"
-
-    for connection in ["last again", "namesake"] { knock(connection) }
-    expect send("last again", pass).starts_with("Welcome back, last.\n")
-    expect send("namesake", "last") == name_is_taken
-  })
-}
-
-// Each of these would otherwise get a reply that suggests trying later.
-type Hindrance = spent_quota | full_disk | failing_disk | many_tries
-
-test "a full book never tells a newcomer anything else, whatever else is in their way" {
-  set_time_limit(120s)
-  hindrance = each(Hindrance.all)
-  with_names(if hindrance is :spent_quota { 99_500 } else { 100_000 }, () => {
-    match hindrance {
-      :spent_quota => for number in 0..500 { expect can_sign("guest-{number}") }
-      :full_disk => set_disk_fault(:full, optional: true)
-      :failing_disk => set_disk_fault(:error, optional: true)
-      :many_tries => for number in 0..500 { _ = send_last("try {number}", "late") }
-    }
-
-    knock("late")
-    expect send_last("late", "late") == "The guest book is full.\n"
-  })
-}
-
-test "when three ask for the last place at once, two are told that the book is full" {
-  set_time_limit(120s)
-  with_names(99_999, () => {
-    names = ["ann", "bo", "cy"]
-    for name in names { knock(name) }
-    set_disk_fault(:slow(1s))  // So all three ask before the first is saved.
-    replies = tasks.map(names, name => send(name, name))
-    expect replies.count(reply => reply.starts_with("Welcome, ")) == 1
-    expect replies.count(reply => reply == "The guest book is full.\n") == 2
-  })
-}
 
 // Hangs single dots on a new connection until the quota stops it, and returns how many were hung.
 fn use_up_quota(pass: Str) -> Int {
