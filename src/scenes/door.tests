@@ -11,17 +11,11 @@ const door_help = "A name is 1 to 16 of a-z, 0-9, - and _. Type one to come in, 
 const name_is_taken = "That name is taken. Add its key, or type another.\n"
 const wrong_key = "That isn't the key to that name. A name is one word.\n"
 const bad_name = "A name is 1 to 16 of a-z, 0-9, - and _.\n"
+const not_just_now = "The guest book can't be signed just now.\n"
+const book_is_full = "The guest book is full.\n"
 const first_hint = "Pictures are hidden in the gold. Type help.\n"
 
-// Each kind of line after which the door still waits.
-table Dawdle | word: Str | answer: Str {
-  help       | "help"    | door_help
-  question   | "?"       | door_help
-  taken      | "bo"      | name_is_taken
-  blank      | ""        | ""
-}
-
-// What's typed before a key. Ann and Bo have signed.
+// Each kind of line after which the door still waits, once the names here have been signed.
 table Lead | typed: Str    | answer: Str {
   ann      | "Ann"         | name_is_taken
   bo       | "bo"          | name_is_taken
@@ -31,12 +25,20 @@ table Lead | typed: Str    | answer: Str {
   blank    | ""            | ""
 }
 
+// Signs the guest book, and returns just the key.
+fn key_for(name: Str) -> Text { enter(name).words().list()[1] }
+
+// Connects, and is told of each of these names that it's taken.
+fn try_taken(connection: Str, names: [Str]) {
+  knock(connection)
+  for name in names { expect send(connection, name) == name_is_taken }
+}
+
 test "a line that isn't a name closes the connection" {
   with_server(() => {
     line = each("a b c", "ann!", "seventeen-letters", "\u{1b}[2J")
     reply = write_bytes("stranger", "{line}\nann\n", 1s)
-    expect reply.bytes().ends_with("A name is 1 to 16 of a-z, 0-9, - and _.\n")
-      and reply.is_closed()
+    expect reply.bytes().ends_with(bad_name) and reply.is_closed()
   })
 }
 
@@ -51,8 +53,7 @@ test "a name that can't be saved gets no key, and stays free" {
   with_server(() => {
     set_disk_fault(:full)
     reply = write_bytes("first try", "ann\n", 10s)
-    expect reply.bytes().ends_with("The guest book can't be signed just now.\n")
-      and reply.is_closed()
+    expect reply.bytes().ends_with(not_just_now) and reply.is_closed()
     set_disk_fault(:ok)
     expect send("second try", "ann").contains("Welcome, ann.")
   })
@@ -62,7 +63,7 @@ test "a name whose save is in doubt gets no key" {
   with_server(() => {
     knock("cy")
     set_disk_fault(:error)
-    expect send_last("cy", "cy") == "The guest book can't be signed just now.\n"
+    expect send_last("cy", "cy") == not_just_now
   })
 }
 
@@ -184,8 +185,11 @@ fn Typing.of(self, word: Str) -> Text {
   line + " ".repeat(@after) + if @has_return { "\r" } else { "" }
 }
 
+// Only Bo signs in this test, and a Typing has capitals for just four letters.
+type ShortLead = Lead where it is not :ann | :founder
+
 test "however and whenever they're typed at the door, help and quit save nothing" (
-  lines: [(Dawdle, Typing); 4],
+  lines: [(ShortLead, Typing); 4],
   leaving: Typing,
 ) {
   with_server(() => {
@@ -194,7 +198,7 @@ test "however and whenever they're typed at the door, help and quit save nothing
     expect book.size == 2
 
     knock("ann")
-    for (dawdle, typing) in lines { expect send("ann", typing.of(dawdle.word)) == dawdle.answer }
+    for (lead, typing) in lines { expect send("ann", typing.of(lead.typed)) == lead.answer }
     expect send_last("ann", leaving.of("quit")) == "Good night.\n"
     expect stored_rows("guest_book.guests") == book
   })
@@ -213,31 +217,21 @@ test "a name needs its key, even after a power failure" {
     pass = enter("ann")
     power_loss()
     start([])
-    expect send("thief", "Ann").contains("That name is taken.")
+    expect send("thief", "Ann").contains(name_is_taken)
 
     reply = write_bytes("thief", "ann 0123\n", 1s)
-    expect reply.bytes().starts_with("That isn't the key") and reply.is_closed()
+    expect reply.bytes().starts_with(wrong_key) and reply.is_closed()
     expect send("again", pass).contains("Welcome back, ann.")
   })
 }
 
 test "a key is no use with another name, or with one that was never signed" {
   with_server(() => {
-    key = copy enter("ann").words().list()[1]
+    key = key_for("ann")
     _ = enter("bo")
     reply = write_bytes("thief", "{each("bo", "cy", "the-founder")} {key}\n", 1s)
-    expect reply.bytes().ends_with("That isn't the key to that name. A name is one word.\n")
-      and reply.is_closed()
+    expect reply.bytes().ends_with(wrong_key) and reply.is_closed()
   })
-}
-
-// Signs the guest book, and returns just the key.
-fn key_for(name: Str) -> Text { enter(name).words().list()[1] }
-
-// Connects, and is told of each of these names that it's taken.
-fn try_taken(connection: Str, names: [Str]) {
-  knock(connection)
-  for name in names { expect send(connection, name) == name_is_taken }
 }
 
 test "a guest who is told that their name is taken comes in by its key alone" {
@@ -378,7 +372,7 @@ test "the 100,000th name is signed, and the next is told that the book is full" 
   with_names(99_999, () => {
     pass = enter("last")
     knock("late")
-    expect send_last("late", "late") == "The guest book is full.\n"
+    expect send_last("late", "late") == book_is_full
 
     for connection in ["last again", "namesake"] { knock(connection) }
     expect send("last again", pass).starts_with("Welcome back, last.\n")
@@ -401,7 +395,7 @@ test "a full book never tells a newcomer anything else, whatever else is in thei
     }
 
     knock("late")
-    expect send_last("late", "late") == "The guest book is full.\n"
+    expect send_last("late", "late") == book_is_full
   })
 }
 
@@ -413,6 +407,6 @@ test "when three ask for the last place at once, two are told that the book is f
     set_disk_fault(:slow(1s))  // So all three ask before the first is saved.
     replies = tasks.map(names, name => send(name, name))
     expect replies.count(reply => reply.starts_with("Welcome, ")) == 1
-    expect replies.count(reply => reply == "The guest book is full.\n") == 2
+    expect replies.count(reply => reply == book_is_full) == 2
   })
 }
