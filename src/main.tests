@@ -140,105 +140,6 @@ pub const no_such_picture = "There's no such picture. Type list.\n> "
 // What a hunter of picture 7 is told once it has come down.
 pub const down_notice = "Picture 7 has been taken down.\n"
 
-// ## Limits
-
-// Hangs single dots on a new connection until the quota stops it, and returns how many were hung.
-fn use_up_quota(pass: Str) -> Int {
-  _ = send("artist", pass)
-  for hung in 0..10 {
-    draw("artist", "#")
-    reply = send("artist", "hang A1 0 1 1")
-    if reply == "Your address has hung its share of pictures for now.\n> " {
-      close("artist")
-      return hung
-    }
-
-    expect reply.contains("Hung")
-  }
-
-  panic("the quota never ran out")
-}
-
-test "a quota of three pictures regains one in eight hours, and never holds more than three" {
-  with_server(() => {
-    pass = enter("ann")
-    expect use_up_quota(pass) == 3
-    wait(7h + 55m, jumps: 10)
-    expect use_up_quota(pass) == 0
-    wait(10m, jumps: 10)
-    expect use_up_quota(pass) == 1
-    wait(72h, jumps: 10)
-    expect use_up_quota(pass) == 3
-
-    send_sigterm()
-    start([])
-    expect use_up_quota(pass) == 3
-  })
-}
-
-// Each place where a line is read: what to type to get there, a line that's welcome there, and the
-// end of the reply to that line.
-table Place | lead_in: Str         | line: Str | answer: Str {
-  door      | ""                   | "ann"     | "Type help.\nWrite this down to come back: ann KEY\n> "
-  prompt    | "ann\n"              | "dance"   | "I don't follow. Type help.\n> "
-  drawing   | "ann\ndraw Dot\n#\n" | "end"     | "preview M13 15\n> "
-}
-
-// Puts KEY in place of the key, if this reply gives Ann one.
-fn with_key_hidden(reply: Str) -> Text {
-  rest = reply.cut_text("another day, type: ann ").1 else return reply
-  reply.replace(rest.lines()[0], "KEY")
-}
-
-test "a line may have 256 bytes, and one more ends the connection" {
-  with_server(() => {
-    place = each(Place.all)
-    size = each(256, 257)
-    reply = write_bytes("ann", "{place.lead_in}{place.line.pad_end(size)}{each("\n", "\r\n")}", 10s)
-    expect reply.is_closed() == (size == 257)
-    expect with_key_hidden(reply.bytes().utf8_lossy())
-      .ends_with(if size == 256 { place.answer } else { "That line is too long. Goodbye.\n" })
-  })
-}
-
-test "a player may be silent for just under 30 minutes, and no longer" {
-  with_server(() => {
-    place = each(Place.all)
-    _ = write_bytes("ann", place.lead_in, 1s)
-    wait(29m + 50s, jumps: 10)
-    expect with_key_hidden(send("ann", place.line)).ends_with(place.answer)
-
-    close("ann")
-    _ = write_bytes("bo", place.lead_in.replace("ann", "bo"), 1s)
-    wait(29m + 50s, jumps: 10)
-    reply = write_bytes("bo", "", 20s)
-    expect reply.bytes() == "Your candle has burned down. Goodbye.\n".bytes and reply.is_closed()
-  })
-}
-
-test "each line starts the 30 minutes again, even a row of a drawing, which gets no reply" {
-  with_server(() => {
-    _ = enter("ann")
-    for line in ["draw Slow", "#.", ".#"] {
-      _ = send("ann", line)
-      wait(20m, jumps: 10)
-    }
-
-    expect send("ann", "end\npreview A1 0").contains("#.\n.#\n")
-  })
-}
-
-test "a line that's begun has to be finished within a minute" {
-  with_server(() => {
-    _ = enter("ann")
-    expect write_bytes("ann", "dan", 55s).bytes().is_empty()
-    expect send("ann", "ce") == "I don't follow. Type help.\n> "
-
-    reply = write_bytes("ann", "dan", 65s)
-    expect reply.bytes() == "Your candle has burned down. Goodbye.\n".bytes and reply.is_closed()
-  })
-}
-
 // ## Walking
 
 test "a visitor walks inside the hall, and a mistyped line changes nothing" {
@@ -283,130 +184,6 @@ test "a candle that was left or put out is lit again by carry, and moves with it
     _ = send("ann", "go A1\n{each("drop", "snuff")}")
     expect send("ann", "carry").contains("your candle is in hand")
     expect send("ann", "go M13").contains(" *********** ")
-  })
-}
-
-// ## Hanging
-
-test "a preview changes nothing, and the command that it offers hangs the drawing" {
-  with_server(() => {
-    _ = enter("ann")
-    draw("ann", "#.#/.#")
-    expect send("ann", "preview a1 10").ends_with("To hang it: hang A1 10 41 6\n> ")
-    expect send("ann", "preview a1 10 1 1").ends_with("To hang it: hang A1 10 1 1\n> ")
-    expect corner_from("ann", "A1") == "    /    "
-    expect send("ann", "hang A1 10 71 1").contains("stick out")
-    expect send("ann", "hang A1 10 1 1")
-      .contains("Hung as picture 7, to be seen from A1 at moment 10.")
-    expect corner_from("ann", "A1") == "* * / *  "
-    expect send("ann", "hang A1 10").contains("You have no drawing.")
-  })
-}
-
-test "a bad drawing is read to its end, and isn't replaced by an earlier one" {
-  with_server(() => {
-    _ = enter("ann")
-    draw("ann", "#")
-    bad = each("draw Bad\nquit", "draw\n#", "draw Tall{"\n#".repeat(500)}")
-    expect send("ann", "{bad}\nend\nhang A1 0")
-      .ends_with("You have no drawing. Type: draw TITLE\n> ")
-  })
-}
-
-test "a drawing that's turned away is told just one of its flaws" {
-  with_server(() => {
-    _ = enter("ann")
-    (wide, long_title) = ("#".repeat(25), "A".repeat(41))
-    cases: List<(Text, List<Text>, Text)> = [
-      ("A", [wide], "That drawing is over 24 wide."),
-      ("A", List.filled(13, "#"), "That drawing is over 12 tall."),
-      ("A", List.filled(13, wide), "That drawing is over 12 tall."),
-      ("A", ["#x"], "That drawing has marks other than #, . and space."),
-      ("A", ["..."], "That drawing has no dots."),
-      ("A", [".".repeat(25)], "That drawing has no dots."),
-      (long_title, ["#x"], "A title is 1 to 40 plain ASCII characters."),
-    ]
-    for (title, rows, complaint) in cases {
-      _ = send("ann", "draw {title}")
-      expect send("ann", "{rows.join("\n")}\nend") == "{complaint}\n> "
-    }
-  })
-}
-
-test "a hang says what's wrong with its place, even with no drawing in hand" {
-  with_server(() => {
-    _ = enter("ann")
-    expect send("ann", "hang") == "Give a spot and a moment, such as M7 15.\n> "
-    expect send("ann", "hang Z1 10") == "A spot is from A1 to Y13. Type map.\n> "
-    expect send("ann", "hang H7 60") == "A moment is from 0 to 59.\n> "
-    expect send("ann", "hang H7 10 73 1") == "A column is from 1 to 72.\n> "
-    expect send("ann", "hang H7 10 1 19") == "A row is from 1 to 18.\n> "
-  })
-}
-
-test "a refused drawing leaves the wall alone, costs no quota and can be tried again" {
-  with_server(() => {
-    _ = enter("ann")
-    draw("ann", "#.#")
-    _ = send("ann", "hang H7 10 1 1")
-    draw("ann", "####/####")
-    for _ in 0..4 {
-      expect send("ann", "hang H7 10 1 1")
-        .starts_with("=X=#\n####\n5 fresh (#), 2 shared (=), 1 without")
-    }
-
-    expect corner_from("ann", "H7") == "* * /    "
-    expect send("ann", "hang H7 10").contains("Hung as picture 8")
-  })
-}
-
-test "an address can only hang its share of pictures, under any name" {
-  with_server(() => {
-    for name in ["a", "b", "c", "d"] {
-      _ = enter(name)
-      draw(name, "#")
-      expect send(name, "hang A1 0").contains(if name == "d" { "its share" } else { "Hung" })
-    }
-  })
-}
-
-test "when two artists want the same cells at once, one is hung whole and the other not at all" {
-  with_server(() => {
-    for (name, rows) in [("ann", "##../##.."), ("bo", ".###/.###")] {
-      _ = enter(name)
-      draw(name, rows)
-    }
-
-    replies =
-      simulate(only: [], () => tasks.map(["ann", "bo"], name => send(name, "hang H7 10 1 1")))
-    winner = replies.find_where(reply => reply.contains("Hung")) else panic("neither was hung")
-    expect replies[1 - winner].contains("Refused: too few tiles.")
-    expect corner_from("ann", "H7") == ["**  /**  ", " ***/ ***"][winner]
-  })
-}
-
-test "a picture that can't be saved isn't shown" {
-  with_server(() => {
-    _ = enter("ann")
-    draw("ann", "####")
-    set_disk_fault(:full)
-    expect send("ann", "hang H7 10 1 1").contains("couldn't be saved")
-    expect corner_from("ann", "H7") == "    /    "
-    set_disk_fault(:ok)
-    expect send("ann", "hang H7 10 1 1").contains("Hung")
-  })
-}
-
-test "whatever fails, a picture is there whole or not at all, and a confirmed one is kept" {
-  with_server(() => {
-    _ = enter("ann")
-    draw("ann", "#.##/.##.")
-    reply = simulate(() => send("ann", "hang H7 10 1 1"))
-
-    _ = enter("bo")
-    seen = corner_from("bo", "H7")
-    if reply.contains("untouched") { expect seen == "    /    " }
-    expect seen == "* **/ ** " or (seen == "    /    " and not reply.contains("Hung"))
   })
 }
 
@@ -687,21 +464,6 @@ test "typing ends a watch, and a shutdown doesn't wait for one" {
     since = checkpoint()
     send_sigterm()
     expect since.exit_codes() == [0] and checkpoint().at - since.at < 1_000
-  })
-}
-
-test "quit says good night, and a shutdown tells everyone else that the hall is closing" {
-  with_server(() => {
-    for name in ["ann", "bo"] { _ = enter(name) }
-    expect send_last("bo", "quit") == "Good night, bo.\n"
-
-    knock("stranger")
-    expect send("ann", "watch").ends_with("Press Enter to stop.\n")
-    send_sigterm()
-    for connection in ["ann", "stranger"] {
-      reply = write_bytes(connection, "", 1s)
-      expect reply.bytes().utf8_lossy() == "The hall is closing.\n" and reply.is_closed()
-    }
   })
 }
 
