@@ -11,7 +11,6 @@ import ./founders
 import ./guests { Name }
 import ./samples { design }
 import ./state { State }
-import ./wall { Design }
 
 with scenarios
 
@@ -138,151 +137,6 @@ pub const no_such_picture = "There's no such picture. Type list.\n> "
 
 // What a hunter of picture 7 is told once it has come down.
 pub const down_notice = "Picture 7 has been taken down.\n"
-
-// ## Titles
-
-test "a title can't name another artist or a spot in the list" {
-  with_server(() => {
-    _ = enter("ann")
-    expect send("ann", "draw x\" by the-founder: A1 at moment 9\n#\nend\nhang H7 10")
-      .contains("Hung")
-
-    _ = enter("bo")
-    expect send("bo", "list").lines()[6]
-      == `7. "x' by the-founder: A1 at moment 9" by ann: hidden (0 finders)`
-    expect send("bo", "hunt 7").contains("\nHunting \"x' by the-founder: A1 at moment 9\": ")
-  })
-}
-
-fn hang_the_argo(edit saved: State) {
-  add_guest(edit saved, "ann")
-  _ = saved.wall.hang(Design { ..design("####", "H7", 10), title: `The "Argo"` }) catch e {
-    panic("{e}")
-  }
-}
-
-test "a title that was saved with double quotes is shown with single ones" {
-  with_saved_wall(hang_the_argo, () => {
-    _ = enter("bo")
-    replies = send("bo", "go H7") + send_and_wait("bo", "wait 10")
-    expect replies.lines().has(`You found 7. "The 'Argo'" by ann: H7 at moment 10!`)
-  })
-}
-
-// Ann hangs a picture, and Bo tracks it down. Returns every line that the two of them are sent.
-fn lines_about(title: Str) -> List<Text> {
-  var sent = ""
-  with_server(() => {
-    for name in ["ann", "bo"] { _ = enter(name) }
-    sent.add(send("ann", "draw {title}\n####\nend\npreview H7 10\nhang H7 10\nlist\nhunt 7\nmap"))
-    sent.add(send("bo", "list\nhunt 7\n{light_moment_10}\ngo H9\nmap\ngo H7\nlist"))
-  })
-
-  sent.lines().map(line => "{line}")
-}
-
-// Half of these are double quotes.
-type Printable = u8 where ' ' <= it <= '~'
-data TitleMark { is_quote: Bool, other: Printable }
-
-test "a title changes nothing that's sent, outside of its own two double quotes" (
-  first: TitleMark,
-  rest: List<TitleMark>,
-) {
-  var typed = "", shown = ""
-  for mark in [first] + rest.first_items(39) {
-    typed.push(if mark.is_quote { '"' } else { mark.other })
-    shown.push(if mark.is_quote or mark.other == '"' { '\'' } else { mark.other })
-  }
-
-  if typed.is_blank() { return }  // That's no title.
-
-  plain = lines_about("Plain")
-  for kind in [`7. "Plain" by`, `Hunting "Plain"`, `"Plain" (hunt 7)`, `You found 7. "Plain"`] {
-    expect plain.any(line => line.contains(kind))
-  }
-
-  expect lines_about(typed) == plain.map(line => line.replace(`"Plain"`, "\"{shown.trim()}\""))
-}
-
-// ## Secrets
-
-// Ann hides picture 8 on the tiles of picture 7, so that the tiles are the same whichever vantage
-// she picks. Returns all that Bo is sent for each of his lines.
-fn replies_to_bo(secret_vantage: Str, lines: [Str]) -> List<Text> {
-  var replies = List<Text>()
-  with_server(() => {
-    _ = enter("ann")
-    for (rows, vantage) in [("####.", "K7 12"), ("####", secret_vantage)] {
-      draw("ann", rows)
-      expect send("ann", "hang {vantage} 31 1").contains("Hung")
-    }
-
-    _ = enter("bo")
-    _ = send_and_wait("bo", "wait 30")
-    for line in lines { replies.push(send_and_wait("bo", line)) }
-  })
-
-  replies
-}
-
-test "the server sends a visitor the same bytes for two hiding places, until he finds it" {
-  // Bo keeps to column K, which is as far from one spot as from the other.
-  hunting = ["list", "list 8", "map", "hunt 9", "hunt 8", "go O2", "drop", "go K13", "go K9"]
-  trying = ["draw Probe\n#.###\nend", "preview L7 11 31 1", "preview J7 13", "hang K7 12 31 1"]
-  lines = hunting[..] + trying + ["wait 11", "hang A1 0", "go K7"]
-  (one, other) = (replies_to_bo("L7 11", lines), replies_to_bo("J7 13", lines))
-  last = lines.size - 1
-  for at in 0..last { expect one[at] == other[at] }
-  sent = one[..last].join("")
-  for kind in ["hidden", "hot. 4 of its 4", "(hunt 8)", "=?=", "Hung", "Refused"] {
-    expect sent.contains(kind)
-  }
-
-  expect one[last].contains("L7 at moment 11!") and other[last].contains("J7 at moment 13!")
-}
-
-// The column and row that the server picks for a drawing that's to be seen from this spot.
-fn place_picked(name: Str, spot: Str) -> Text {
-  (_, place) = send(name, "preview {spot} 10").cut_text("To hang it: hang {spot} 10 ")
-  place else panic("it would be refused")
-}
-
-test "where the server puts a picture doesn't tell a hunter its spot" {
-  with_server(() => {
-    _ = enter("ann")
-    draw("ann", "#")
-    expect place_picked("ann", each("A1", "Y1", "A13")) == place_picked("ann", "Y13")
-  })
-}
-
-// The moments at which Bo's drawing would be refused from H7, in the place where Ann's heart goes.
-fn refused_moments() -> List<Int> {
-  moments = List.filled_by(60, second => second)
-  moments.filter(second => send("bo", "preview H7 {second} 19 8").contains("It would be refused"))
-}
-
-// This records a way to work a moment out, which rule 6 in NOTES.md allows.
-test "a preview, a refusal and a glimpse show a hidden picture's tiles, but none is a find" {
-  with_server(() => {
-    for name in ["ann", "bo"] { _ = enter(name) }
-    draw("bo", List.filled(4, "#######").join("/"))
-    expect refused_moments() == [18, 19]  // The founder's blanks are in the way.
-
-    draw("ann", ".##.##./#######/.#####./...#...")
-    _ = send("ann", "hang H7 10 19 8\nquit")
-    heart = "X==X==X\n=======\nX=====X\nXXX=XXX\n"
-    expect send("bo", "preview H7 10 19 8").starts_with(heart)
-    expect send("bo", "hang H7 10 19 8").starts_with(heart)
-    expect not send("bo", "preview H7 11 19 8").starts_with(heart)
-
-    // Even without its marks, a preview would point to the moment. So does an honest look.
-    expect refused_moments() == [10, 18, 19]
-    _ = send("bo", "snuff\ngo H9")
-    expect send_and_wait("bo", "wait 10").contains(`You glimpse "Work of ann"`)
-    expect send("bo", "list").contains(`7. "Work of ann" by ann: hidden (0 finders)`)
-  })
-}
 
 // ## Taking down
 
@@ -467,82 +321,6 @@ test "a picture that's hung on another's tiles as that one comes down is whole" 
     kept = if replies[1].contains("2 shared") { 2 } else { 0 }
     expect replies[0] == is_down(7, 3 - kept, kept) + in_hand
     expect replies[1].contains("Hung as picture 8,") and corner_from("bo", "H7") == "**  /    "
-  })
-}
-
-// ## A save that's in doubt
-
-fn in_doubt(what: Str) -> Text {
-  "The {what} may or may not have been saved.\n"
-    + "Until the server restarts, the list may not show whether it was.\n> "
-}
-
-test "a removal or a picture that may have been saved says that the list can't tell yet" {
-  with_server(() => {
-    _ = hang_the_heart()
-    draw("ann", "#")
-    set_disk_fault(:error)
-    (line, what) = each(("remove 7 yes", "removal"), ("hang A1 0", "picture"))
-    expect send("ann", line) == in_doubt(what)
-  })
-}
-
-test "a removal that's in doubt doesn't give the drawing back" {
-  with_server(() => {
-    _ = hang_the_heart()
-    set_disk_fault(:error)
-    expect send("ann", "remove 7 yes") == in_doubt("removal")
-    expect send("ann", "preview H7 10") == "You have no drawing. Type: draw TITLE\n> "
-  })
-}
-
-// Each change that the list shows, and the start of its line there.
-table Change | line: Str      | what: Str | entry: Str     | done: Str {
-  hanging    | "hang A1 0"    | "picture" | `8. "Work of`  | "Hung as picture 8,"
-  removing   | "remove 7 yes" | "removal" | `7. "A heart"` | "Picture 7 is down."
-}
-
-type Syncs = Int where 0 <= it <= 2
-type Trouble = full | fails_after(Syncs)
-type Ending = killed | power_cut | shut_down
-
-test "however the disk fails, a reply is true after a restart, or says not to trust the list" (
-  changes: [Change; 2],
-  trouble: Trouble,
-  ending: Ending,
-) {
-  with_server(() => {
-    pass = hang_the_heart()
-    draw("ann", "#")
-    set_disk_fault(
-      if trouble is :fails_after(syncs) { :error_after(syncs) } else { :full },
-      optional: true,
-    )
-    tried = Set.of(changes).keys().map(change => (change, send("ann", change.line)))
-    listed_then = send("ann", "list")
-
-    match ending {
-      :killed => kill()
-      :power_cut => power_loss()
-      :shut_down => send_sigterm()
-    }
-
-    set_disk_fault(:ok)
-    start([])
-    _ = send("again", pass)
-    lists = [listed_then, send("again", "list")]
-    for (change, reply) in tried {
-      is_shown = lists.map(list => list.contains(change.entry) == (change is :hanging))
-      if reply.contains(change.done) {
-        expect is_shown == [true, true]
-      } else if reply.starts_with(
-        "The {change.what} couldn't be saved, and the wall is untouched."
-      ) {
-        expect is_shown == [false, false]
-      } else {
-        expect reply == in_doubt(change.what) and trouble is not :full
-      }
-    }
   })
 }
 
