@@ -157,10 +157,10 @@ test "finds in the same second go by name, in ASCII order, whatever their fracti
 
 // Few pictures, names and seconds, so that there are ties and second sightings. The times come in
 // any order, as they would if the clock were set back.
-type Few = Int where 0 <= it < 3
+type PictureNumber = Int where 0 <= it < 3
 type GuestNumber = Int where 0 <= it < 30
 type Millis = Int where 0 <= it < 8_000
-data Seeing { picture: Few, guest: GuestNumber, ms: Millis }
+data Seeing { picture: PictureNumber, guest: GuestNumber, ms: Millis }
 
 test "the earliest finders are those of a plain model that sorts them all" (
   seeings: [Seeing; 60],

@@ -1,5 +1,4 @@
-import ./hall
-import ./samples { design }
+import ./samples { Attempt, Few, design }
 
 test "a proposal marks what's fresh, shared, lacking, dark and stray" {
   var mosaic = Wall()
@@ -29,14 +28,10 @@ test "the first picture goes top left, and the next ones are spread over the wal
   expect places == [(0, 0), (56, 7), (38, 14), (20, 2), (2, 9), (59, 17)]
 }
 
-type Few = Int where 0 <= it < 4
-data Attempt { ink: [Bool; 5], left: Few, across: Few, second: Few }
-
-test "a proposal foresees just what hanging does" (attempts: [Attempt; 6]) {
+test "a proposal foresees just what hanging does" (attempts: [Attempt<Few, Few>; 6]) {
   var mosaic = Wall()
   for attempt in attempts {
-    row = attempt.ink.map(is_dot => if is_dot { "#" } else { "." }).join("")
-    next = design("{row}#", "{hall.letter(attempt.across)}5", attempt.second, left: attempt.left)
+    next = design("{attempt.row()}#", attempt.spot(), attempt.second, left: attempt.left)
     proposal = at(mosaic, next.frame, next.vantage)
     before = copy mosaic
     _ = mosaic.hang(next) catch _ {

@@ -18,3 +18,18 @@ pub fn design(rows: Str, from: Str, second: Second, left: Int = 30, top: Int = 6
     frame: sketch.framed_at(left, top) else panic("it sticks out"),
   }
 }
+
+// One row of a drawing, as it's typed.
+pub fn row_of(ink: [Bool]) -> Text {
+  ink.map(is_dot => if is_dot { "#" } else { "." }).join("")
+}
+
+// Generated drawings crowd into a few cells and a few spots, so that they meet.
+pub type Few = Int where 0 <= it < 4
+
+// A generated drawing, and where to hang it. Each test says which columns and moments to draw from.
+pub data Attempt<Left, When> { ink: [Bool; 5], left: Left, across: Few, second: When }
+
+pub fn Attempt.row(self) -> Text { row_of(@ink) }
+
+pub fn Attempt.spot(self) -> Text { "{hall.letter(@across)}5" }

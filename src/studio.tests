@@ -1,5 +1,4 @@
-import ./hall
-import ./samples { design }
+import ./samples { Attempt, Few, design }
 
 fn sketch_of(work: Design) -> Sketch { Sketch { title: work.title, drawing: work.frame.drawing } }
 
@@ -22,15 +21,13 @@ test "a preview offers the thousandth picture a place, and not the next" {
 
 fn above_verdict(reply: Str) -> Text { reply.lines()[..reply.lines().size - 1].join("\n") }
 
-// These crowd into a few cells and a few spots, so that they meet.
-type Few = Int where 0 <= it < 4
-data Attempt { ink: [Bool; 5], left: Few?, across: Few, second: Few }
-
-test "a preview promises a place just when hanging succeeds" (room: Few?, attempts: [Attempt; 6]) {
+test "a preview promises a place just when hanging succeeds" (
+  room: Few?,
+  attempts: [Attempt<Few?, Few>; 6],
+) {
   var mosaic = wall_of_dots(if room is some(left_over) { 1_000 - left_over } else { 0 })
   for attempt in attempts {
-    row = attempt.ink.map(is_dot => if is_dot { "#" } else { "." }).join("")
-    next = design("{row}#", "{hall.letter(attempt.across)}5", attempt.second)
+    next = design("{attempt.row()}#", attempt.spot(), attempt.second)
     placement = Placement { vantage: next.vantage, corner: attempt.left.map(left => (left, 0)) }
     foreseen = preview(mosaic, sketch_of(next), placement)
     reply = hang_on(edit mosaic, "ann", sketch_of(next), placement) catch refusal { refusal.text }

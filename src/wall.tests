@@ -1,4 +1,4 @@
-import ./samples { ann, design }
+import ./samples { Attempt, Few, ann, design, row_of }
 
 fn claimed_tiles(mosaic: Wall) -> Int {
   mosaic.patches.all().values().sum(it => it.tilts.count(tilt => tilt != flat))
@@ -42,15 +42,10 @@ test "the wall takes a thousand pictures" {
   expect mosaic.hang(design("#", "K7", 12)) fails Refusal.too_many_pictures
 }
 
-// These crowd into a few cells and a few spots, so that they meet.
-type Few = Int where 0 <= it < 4
-data Attempt { ink: [Bool; 5], left: Few, across: Few, second: Second }
-
-test "a picture never looks different after later ones" (attempts: List<Attempt>) {
+test "a picture never looks different after later ones" (attempts: List<Attempt<Few, Second>>) {
   var mosaic = Wall(), hung = List<(Design, List<Bool>)>()
   for attempt in attempts {
-    row = attempt.ink.map(is_dot => if is_dot { "#" } else { "." }).join("")
-    next = design("{row}/#", "{hall.letter(attempt.across)}5", attempt.second, left: attempt.left)
+    next = design("{attempt.row()}/#", attempt.spot(), attempt.second, left: attempt.left)
     _ = mosaic.hang(next) catch _ { continue }
     seen = appearance(mosaic, next)
     for at, is_dot in next.frame.drawing.ink { expect seen[at] or not is_dot }
@@ -90,8 +85,8 @@ data Work { ink: [Bool; 3], left: Few, across: Few, is_later: Bool }
 type Step = hang(Work) | hang_two(Work, Work) | take_down(Few)
 
 fn Work.design(self) -> Design {
-  row = @ink.map(is_dot => if is_dot { "#" } else { "." }).join("")
-  design("{row}#", "{hall.letter(@across * @across)}5", 12 + Int(@is_later), left: @left, top: 0)
+  from = "{hall.letter(@across * @across)}5"
+  design("{row_of(@ink)}#", from, 12 + Int(@is_later), left: @left, top: 0)
 }
 
 // The wall as the ticket describes it: just the pictures that are up, and their tiles' tilts.
