@@ -1,6 +1,6 @@
 import ./founders
 import ./hall { Spot }
-import ./samples { ann, design, spot }
+import ./samples { ann, design, hang_copies, spot }
 import ./view { Flame }
 
 fn view_from(mosaic: Wall, eye: Spot, flame: Spot) -> View {
@@ -51,7 +51,7 @@ test "each of the founder's pictures is found from its own vantage, and no other
 
 test "only the first three pictures that are glimpsed are named" {
   var mosaic = Wall()
-  for _ in 0..4 { _ = mosaic.hang(design("###", "H7", 10)) }
+  hang_copies(edit mosaic, design("###", "H7", 10), 4)
   seen = Finds().sightings(mosaic, view_from(mosaic, spot("H9"), spot("M2")), "bo")
   expect seen.glimpsed == [1, 2, 3, 4]
   expect glimpses(mosaic, seen.glimpsed)
@@ -60,7 +60,7 @@ test "only the first three pictures that are glimpsed are named" {
 
 test "a picture that's down isn't found or glimpsed, though its tiles glint for others" {
   var mosaic = Wall()
-  for _ in 0..4 { _ = mosaic.hang(design("###", "H7", 10)) }
+  hang_copies(edit mosaic, design("###", "H7", 10), 4)
   for number in [1, 3] { _ = mosaic.take_down(number, ann) }
   expect Finds().sightings(mosaic, view_from(mosaic, spot("H7"), spot("M2")), "bo")
     == Sightings { found: [2, 4] }
@@ -70,7 +70,7 @@ test "a picture that's down isn't found or glimpsed, though its tiles glint for 
 
 test "the list comes in pages" {
   var mosaic = Wall()
-  for _ in 0..21 { _ = mosaic.hang(design("#", "H7", 10)) }
+  hang_copies(edit mosaic, design("#", "H7", 10), 21)
   expect Finds().list(mosaic, "bo", 1).lines()[19..] == [
     `20. "Sample" by ann: hidden (0 finders)`,
     "You have found 0 of 21. For clues to one, type: hunt NUMBER",
@@ -84,7 +84,7 @@ test "the list comes in pages" {
 
 test "a page has the first 20 pictures that are up, and names the next that is" {
   var mosaic = Wall()
-  for _ in 0..25 { _ = mosaic.hang(design("#", "H7", 10)) }
+  hang_copies(edit mosaic, design("#", "H7", 10), 25)
   for number in [1, 5, 23, 25] { _ = mosaic.take_down(number, ann) }
   lines = Finds().list(mosaic, "bo", 1).lines().map(line => "{line}")
   expect lines[..20].map(line => line.cut('.').0).join(" ")

@@ -1,13 +1,8 @@
-import ./hall
+import ./samples { spot }
 
 const middle: Cell = 684
 
-fn sight(eye: Str, flame: Str) -> Sight {
-  Sight {
-    eye: hall.parse_spot(eye) else panic("no such spot"),
-    flame: hall.parse_spot(flame) else panic("no such spot"),
-  }
-}
+fn sight(eye: Str, flame: Str) -> Sight { Sight { eye: spot(eye), flame: spot(flame) } }
 
 test "an empty patch has a tile for any sight" (cell: Cell, any_sight: Sight) {
   var patch = Patch()

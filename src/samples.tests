@@ -1,7 +1,7 @@
 // Helpers for the tests of several modules.
 import ./drawing
 import ./hall { Second, Spot }
-import ./wall { Design, Remover, Vantage }
+import ./wall { Design, Remover, Vantage, Wall }
 
 // The artist of every sample.
 pub const ann: Remover = Remover { name: "ann", keeper: none }
@@ -16,6 +16,13 @@ pub fn design(rows: Str, from: Str, second: Second, left: Int = 30, top: Int = 6
     artist: "ann",
     vantage: Vantage { spot: spot(from), second },
     frame: sketch.framed_at(left, top) else panic("it sticks out"),
+  }
+}
+
+// The copies share all of their tiles, so any number of them fit, up to the limit on pictures.
+pub fn hang_copies(edit mosaic: Wall, original: Design, count: Int) {
+  for _ in 0..count {
+    _ = mosaic.hang(original) catch e { panic("{e}") }
   }
 }
 

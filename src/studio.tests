@@ -1,13 +1,10 @@
-import ./samples { Attempt, Few, design }
+import ./samples { Attempt, Few, design, hang_copies }
 
 fn sketch_of(work: Design) -> Sketch { Sketch { title: work.title, drawing: work.frame.drawing } }
 
 fn wall_of_dots(count: Int) -> Wall {
   var mosaic = Wall()
-  for _ in 0..count {
-    _ = mosaic.hang(design("#", "K7", 12)) catch e { panic("{e}") }
-  }
-
+  hang_copies(edit mosaic, design("#", "K7", 12), count)
   mosaic
 }
 

@@ -1,4 +1,4 @@
-import ./samples { Attempt, Few, ann, design, row_of }
+import ./samples { Attempt, Few, ann, design, hang_copies, row_of }
 
 fn claimed_tiles(mosaic: Wall) -> Int {
   mosaic.patches.all().values().sum(it => it.tilts.count(tilt => tilt != flat))
@@ -74,7 +74,7 @@ test "a picture comes down for its artist or the keeper, and for nobody else" {
 
 test "a full wall takes another picture once one is down, under a new number" {
   var mosaic = Wall()
-  for _ in 0..1_000 { _ = mosaic.hang(design("#", "K7", 12)) }
+  hang_copies(edit mosaic, design("#", "K7", 12), 1_000)
   _ = mosaic.take_down(each(1, 1_000), ann)
   expect mosaic.hang(design("#", "K7", 12)) == 1_001
   expect mosaic.hang(design("#", "K7", 12)) fails Refusal.too_many_pictures

@@ -2,7 +2,7 @@
 import tasks
 import server/scenarios { close, power_loss, set_disk_fault, start, stored_rows, wait, write_bytes }
 import ../main { add_guest, enter, knock, send, send_last, with_saved_wall, with_server }
-import ../samples { design }
+import ../samples { design, hang_copies }
 import ../wall { Design, Title }
 
 with scenarios
@@ -105,14 +105,9 @@ test "whatever the first look shows, what lets a newcomer back is on one row of 
   title: Title,
   is_turned_back_first: Bool,
 ) {
+  at_the_entrance = Design { ..design("###", "M13", 40, top: 0), title }
   with_saved_wall(
-    saved => {
-      for _ in 0..extra_finds {
-        _ = saved.wall.hang(Design { ..design("###", "M13", 40, top: 0), title }) catch e {
-          panic("{e}")
-        }
-      }
-    },
+    saved => hang_copies(edit saved.wall, at_the_entrance, extra_finds),
     () => {
       name = "n".repeat(size)
       if is_turned_back_first { _ = send("new", "help\nthe-founder") }

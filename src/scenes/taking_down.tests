@@ -8,8 +8,7 @@ import ../main {
   begin, corner_from, down_notice, draw, enter, hang, hang_the_heart, light_moment_10,
   no_such_picture, reply_on, restart, send, send_and_wait, with_saved_wall, with_server,
 }
-import ../samples { design }
-import ../state { State }
+import ../samples { design, hang_copies }
 
 with scenarios
 
@@ -120,30 +119,29 @@ test "nobody takes down another's picture, or one that isn't up" {
   })
 }
 
-fn hang_993_dots(edit saved: State) {
-  for _ in 0..993 {
-    _ = saved.wall.hang(design("#", "H7", 10, left: 0, top: 0)) catch e { panic("{e}") }
-  }
-}
-
 test "numbers go past 1,000, and the limit counts only the pictures that are up" {
-  with_saved_wall(hang_993_dots, () => {
-    _ = enter("ann")
-    expect hang("ann", "#", "H7 10 1 1").contains("Hung as picture 1000,")
-    expect hang("ann", "#", "H7 10 1 1").contains("Refused: the wall holds 1000 pictures")
-    expect send("ann", "remove 7 yes") == is_down(7, 0, 1) + "> "
-    expect send("ann", "hang H7 10 1 1").contains("Hung as picture 1001,")
-    expect send("ann", "hunt 1001").contains(`Hunting "Work of ann": cool.`)
+  dot = design("#", "H7", 10, left: 0, top: 0)
+  with_saved_wall(
+    saved => hang_copies(edit saved.wall, dot, 993),
+    () => {
+      _ = enter("ann")
+      expect hang("ann", "#", "H7 10 1 1").contains("Hung as picture 1000,")
+      expect hang("ann", "#", "H7 10 1 1").contains("Refused: the wall holds 1000 pictures")
+      expect send("ann", "remove 7 yes") == is_down(7, 0, 1) + "> "
+      expect send("ann", "hang H7 10 1 1").contains("Hung as picture 1001,")
+      expect send("ann", "hunt 1001").contains(`Hunting "Work of ann": cool.`)
 
-    first = send("ann", "list")
-    expect numbers_in(first) == List.filled_by(21, at => at + 1).filter(number => number != 7)
-    expect first.ends_with(
-      " of 1000. For clues to one, type: hunt NUMBER\nFor more, type: list 22\n> "
-    )
-    last = send("ann", "list 982")
-    expect numbers_in(last) == List.filled_by(20, at => at + 982) and not last.contains("For more")
-    expect send("ann", "remove 1001 yes") == is_down(1_001, 0, 1) + in_hand
-  })
+      first = send("ann", "list")
+      expect numbers_in(first) == List.filled_by(21, at => at + 1).filter(number => number != 7)
+      expect first.ends_with(
+        " of 1000. For clues to one, type: hunt NUMBER\nFor more, type: list 22\n> "
+      )
+      last = send("ann", "list 982")
+      expect numbers_in(last) == List.filled_by(20, at => at + 982)
+        and not last.contains("For more")
+      expect send("ann", "remove 1001 yes") == is_down(1_001, 0, 1) + in_hand
+    },
+  )
 }
 
 test "a removal that can't be saved says so, and leaves the picture up and the hand empty" {
