@@ -12,7 +12,7 @@ from concurrent.futures import ThreadPoolExecutor
 from pathlib import Path
 
 sys.path.append(str(Path(__file__).parent.parent / "test"))
-from hall import Player, start_server
+from hall import Player, kill_and_restart, start_server
 
 FULL = "The guest book is full.\n"
 
@@ -41,9 +41,7 @@ try:
     with ThreadPoolExecutor(20) as pool:
         assert sum(pool.map(sign_share, range(200))) == 99_998
 
-    server.kill()
-    server.wait()
-    server = start_server(keeper="first")
+    server = kill_and_restart(server, keeper="first")
     assert all_replies("late") == FULL
     keeper = Player(name_and_key)
     assert "Welcome back, first." in keeper.welcome
@@ -60,9 +58,7 @@ try:
     assert keeper.ask("remove 1 yes").startswith("Picture 1 is down.")
     print(f"removing with 99,999 finds: {(time.monotonic() - began) * 1000:.0f} ms")
 
-    server.kill()
-    server.wait()
-    server = start_server()
+    server = kill_and_restart(server)
     assert Player(name_and_key).ask("list").startswith("2. ")
 finally:
     server.kill()

@@ -3,7 +3,7 @@
 import random
 import time
 
-from hall import DATA, SOLID, Player, any_spot, any_vantage, start_server
+from hall import DATA, SOLID, Player, any_spot, any_vantage, kill_and_restart, start_server
 
 CORNERS = "\n".join(["#" + "." * 23] + ["." * 24] * 10 + ["." * 23 + "#"])
 
@@ -68,9 +68,7 @@ try:
     timed("looking", len(crowd), lambda: look_together(crowd))
     assert "Of 201," in hunter.ask("map")
 
-    server.kill()
-    server.wait()
-    server = start_server()
+    server = kill_and_restart(server)
     hunter = Player(name_and_key)
     assert hunter.ask("list 981").count("A1 at moment 0 (") == 20
     assert corner_by_candle(hunter) == SOLID.split()

@@ -1,4 +1,4 @@
-"""What the scripts share: starting the built server, and playing on it."""
+"""What the scripts share: starting and restarting the built server, and playing on it."""
 import os
 import random
 import re
@@ -17,6 +17,13 @@ def start_server(log=None, keeper=None):
     server = subprocess.Popen(command, stdout=subprocess.PIPE, stderr=log, umask=0)
     assert server.stdout.readline().startswith(b"listening")
     return server
+
+
+def kill_and_restart(server, keeper=None):
+    """Returns the new server, which has only what the old one had saved."""
+    server.kill()
+    server.wait()
+    return start_server(keeper=keeper)
 
 
 class Player:

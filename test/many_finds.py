@@ -3,7 +3,7 @@
 seeing who found it first."""
 import re
 
-from hall import Player, start_server
+from hall import Player, kill_and_restart, start_server
 
 server = start_server()
 try:
@@ -16,9 +16,7 @@ try:
         guest = Player(f"guest-{number}", address=f"127.0.0.{2 + number // 500}")
         assert guest.welcome.count("You found") == 995, f"guest {number}: {guest.welcome[-150:]}"
 
-    server.kill()
-    server.wait()
-    server = start_server()
+    server = kill_and_restart(server)
     newcomer = Player("newcomer")
     assert "M13 at moment 40 (1,011 finders)\nYou have found 995 of" in newcomer.ask("list 1000")
 

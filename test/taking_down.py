@@ -4,7 +4,7 @@ import random
 import re
 import time
 
-from hall import SOLID, Player, any_spot, any_vantage, start_server
+from hall import SOLID, Player, any_spot, any_vantage, kill_and_restart, start_server
 
 # Nearly all blanks. Those with one vantage share them, and the rest crowd the same cells.
 CORNER = "\n".join(["#" + "." * 23] + ["." * 24] * 11)
@@ -28,10 +28,8 @@ def take_down(keeper, numbers):
     return sum(int(re.search(r"Tiles freed: (\d+)", reply).group(1)) for reply in replies)
 
 
-def restart(server, name_and_key):
-    server.kill()
-    server.wait()
-    return start_server(keeper="keeper"), Player(name_and_key)
+def restart_with_keeper(server, name_and_key):
+    return kill_and_restart(server, keeper="keeper"), Player(name_and_key)
 
 
 random.seed(1)
@@ -41,15 +39,15 @@ try:
     claimed = fill_wall(Player("artist"))
     numbers = random.sample(range(7, 1001), 994)
 
-    server, keeper = restart(server, name_and_key)
+    server, keeper = restart_with_keeper(server, name_and_key)
     freed = take_down(keeper, numbers[:100])
-    server, keeper = restart(server, name_and_key)
+    server, keeper = restart_with_keeper(server, name_and_key)
     assert " of 900." in keeper.ask("list")
     freed += take_down(keeper, numbers[100:])
     assert freed == claimed, f"{claimed} tiles were claimed, and {freed} freed"
     take_down(keeper, range(1, 7))
 
-    server, keeper = restart(server, name_and_key)
+    server, keeper = restart_with_keeper(server, name_and_key)
     assert keeper.ask("list").startswith("You have found 0 of 0.")
     for _ in range(100):
         rows = keeper.ask(f"go {any_spot()}").splitlines()[1:19]
