@@ -7,12 +7,12 @@ import ./wall { Design, Title, Vantage }
 pub const artist: Name = "the-founder"
 
 fn design(title: Title, spot: Str, second: Second, left: Int, top: Int, rows: Str) -> Design {
-  sketch = drawing.parse(rows.lines().map(row => "{row}")) catch flaw { panic("{title}: {flaw}") }
+  parsed = drawing.parse(rows.lines().map(row => "{row}")) catch flaw { panic("{title}: {flaw}") }
   Design {
     title,
     artist,
     vantage: Vantage { spot: hall.parse_spot(spot) else panic("{title}: no such spot"), second },
-    frame: sketch.framed_at(left, top) else panic("{title} sticks out"),
+    frame: parsed.framed_at(left, top) else panic("{title} sticks out"),
   }
 }
 

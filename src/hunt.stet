@@ -46,8 +46,8 @@ pub fn Finds.is_known_to(self, name: Name, number: Int, design: Design) -> Bool 
 }
 
 // A picture is seen when one flame lights nine tenths of its own tiles.
-fn is_seen(picture: Picture, sight: View) -> Bool {
-  sight.most_lit(picture.tiles) * 10 >= picture.tiles.size * 9
+fn is_seen(picture: Picture, view: View) -> Bool {
+  view.most_lit(picture.tiles) * 10 >= picture.tiles.size * 9
 }
 
 // Many pairs of eye and flame light the same tiles, so a picture may be glimpsed from a third of
@@ -56,30 +56,30 @@ pub data Sightings { found: List<Int> = [], glimpsed: List<Int> = [] }
 
 type Sighting = found | glimpsed | nothing_new
 
-fn Finds.sighting(self, number: Int, picture: Picture, sight: View, name: Name) -> Sighting {
-  claim result == @due_sighting(number, picture, sight, name)
+fn Finds.sighting(self, number: Int, picture: Picture, view: View, name: Name) -> Sighting {
+  claim result == @due_sighting(number, picture, view, name)
 
-  if not is_seen(picture, sight) or @is_known_to(name, number, picture.design) {
+  if not is_seen(picture, view) or @is_known_to(name, number, picture.design) {
     return :nothing_new
   }
 
-  if sight.eye.paces_to(picture.design.vantage.spot) <= finding_paces { :found } else { :glimpsed }
+  if view.eye.paces_to(picture.design.vantage.spot) <= finding_paces { :found } else { :glimpsed }
 }
 
 // The pictures in sight that this visitor doesn't know yet.
-pub fn Finds.sightings(self, mosaic: Wall, sight: View, name: Name) -> Sightings {
+pub fn Finds.sightings(self, mosaic: Wall, view: View, name: Name) -> Sightings {
   claim mosaic.numbers() returns _
   claim result.found
-    == mosaic.numbers().filter(number => @due_at(number, mosaic, sight, name) == some(:found))
+    == mosaic.numbers().filter(number => @due_at(number, mosaic, view, name) == some(:found))
   claim result.glimpsed
-    == mosaic.numbers().filter(number => @due_at(number, mosaic, sight, name) == some(:glimpsed))
+    == mosaic.numbers().filter(number => @due_at(number, mosaic, view, name) == some(:glimpsed))
   claim every number: Int {
-    result.found.has(number) == (@due_at(number, mosaic, sight, name) == some(:found))
+    result.found.has(number) == (@due_at(number, mosaic, view, name) == some(:found))
   }
 
   var found = List<Int>(), glimpsed = List<Int>()
   for number in mosaic.numbers() {
-    seen = mosaic.pictures.read(number, picture => @sighting(number, picture, sight, name))
+    seen = mosaic.pictures.read(number, picture => @sighting(number, picture, view, name))
     if seen == some(:found) { found.push(number) }
     if seen == some(:glimpsed) { glimpsed.push(number) }
   }
@@ -162,11 +162,11 @@ table warmth(paces: Int) -> Str {
   else    => "freezing"
 }
 
-pub fn clue(picture: Picture, sight: View) -> Text {
+pub fn clue(picture: Picture, view: View) -> Text {
   claim result.bytes.count_of('"') == 2
 
-  "Hunting {quoted(picture.design.title)}: {warmth(sight.eye.paces_to(picture.design.vantage.spot))}. "
-    + "{sight.most_lit(picture.tiles)} of its {picture.tiles.size} tiles glint.\n"
+  "Hunting {quoted(picture.design.title)}: {warmth(view.eye.paces_to(picture.design.vantage.spot))}. "
+    + "{view.most_lit(picture.tiles)} of its {picture.tiles.size} tiles glint.\n"
 }
 
 // Whether the picture is up, is hidden from this visitor, and has its spot one pace from `eye`.
@@ -206,19 +206,19 @@ spec fn Finds.due_sighting(
   self,
   number: Int,
   picture: Picture,
-  sight: View,
+  view: View,
   name: Name,
 ) -> Sighting {
   if not @hides(name, number, picture)
-      or sight.most_lit(picture.tiles) * 10 < picture.tiles.size * 9 {
+      or view.most_lit(picture.tiles) * 10 < picture.tiles.size * 9 {
     return :nothing_new
   }
 
-  if paces_between(sight.eye, picture.design.vantage.spot) <= 1 { :found } else { :glimpsed }
+  if paces_between(view.eye, picture.design.vantage.spot) <= 1 { :found } else { :glimpsed }
 }
 
-spec fn Finds.due_at(self, number: Int, mosaic: Wall, sight: View, name: Name) -> Sighting? {
-  @due_sighting(number, try mosaic.pictures.row(number), sight, name)
+spec fn Finds.due_at(self, number: Int, mosaic: Wall, view: View, name: Name) -> Sighting? {
+  @due_sighting(number, try mosaic.pictures.row(number), view, name)
 }
 
 proof fn quotes_add_up(titles: [Text]) {

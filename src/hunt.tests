@@ -10,14 +10,14 @@ fn view_from(mosaic: Wall, eye: Spot, flame: Spot) -> View {
 test "a picture is new to a visitor once, and never to its artist" {
   var mosaic = Wall(), finds = Finds()
   _ = mosaic.hang(design("###", "H7", 10))
-  sight = view_from(mosaic, spot("H7"), spot("M2"))
+  view = view_from(mosaic, spot("H7"), spot("M2"))
   expect finds.sightings(mosaic, view_from(mosaic, spot("T7"), spot("M2")), "bo") == Sightings {}
-  expect finds.sightings(mosaic, sight, "ann") == Sightings {}
-  expect finds.sightings(mosaic, sight, "bo").found == [1]
+  expect finds.sightings(mosaic, view, "ann") == Sightings {}
+  expect finds.sightings(mosaic, view, "bo").found == [1]
 
   finds.record(1, "bo", Moment.epoch())
-  expect finds.sightings(mosaic, sight, "bo") == Sightings {}
-    and finds.sightings(mosaic, sight, "cy").found == [1]
+  expect finds.sightings(mosaic, view, "bo") == Sightings {}
+    and finds.sightings(mosaic, view, "cy").found == [1]
 }
 
 test "a picture is found within a pace of its spot, and only glimpsed from further off" {
@@ -35,17 +35,17 @@ test "nine tiles in ten are enough, and eight aren't" {
   _ = mosaic.hang(lit)
   _ = mosaic.hang(design("##", "X1", 30))
   (nine, two) = (mosaic.pictures.all().values()[0].tiles, mosaic.pictures.all().values()[1].tiles)
-  sight = view_from(mosaic, spot("H7"), spot("M2"))
-  expect is_seen(Picture { design: lit, tiles: nine + two[1..] }, sight)
-  expect not is_seen(Picture { design: lit, tiles: nine[1..] + two }, sight)
+  view = view_from(mosaic, spot("H7"), spot("M2"))
+  expect is_seen(Picture { design: lit, tiles: nine + two[1..] }, view)
+  expect not is_seen(Picture { design: lit, tiles: nine[1..] + two }, view)
 }
 
 test "each of the founder's pictures is found from its own vantage, and no other with it" {
   var mosaic = Wall()
   for next in founders.designs() { _ = mosaic.hang(next) }
   for index, next in founders.designs() {
-    sight = view_from(mosaic, next.vantage.spot, hall.attendant(next.vantage.second))
-    expect Finds().sightings(mosaic, sight, "bo").found == [index + 1]
+    view = view_from(mosaic, next.vantage.spot, hall.attendant(next.vantage.second))
+    expect Finds().sightings(mosaic, view, "bo").found == [index + 1]
   }
 }
 
@@ -116,9 +116,9 @@ test "a picture in full light is found from just the spots where its clue is bur
   var burning = List<Text>()
   for at in 0..325 {
     eye = Spot { across: at % 25, back: at / 25 }
-    sight = view_from(mosaic, eye, spot("M2"))
-    is_burning = clue(picture, sight).contains("burning. 3 of its 3")
-    expect Finds().sightings(mosaic, sight, "bo").found.has(1) == is_burning
+    view = view_from(mosaic, eye, spot("M2"))
+    is_burning = clue(picture, view).contains("burning. 3 of its 3")
+    expect Finds().sightings(mosaic, view, "bo").found.has(1) == is_burning
     if clue(picture, View(mosaic, eye, [])).contains("burning") { burning.push("{eye}") }
   }
 

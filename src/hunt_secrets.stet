@@ -24,11 +24,11 @@ pub spec fn band(mosaic: Wall, number: Int, eye: Spot) -> Int {
 }
 
 // Whether each picture that's nine tenths lit is within a pace on both walls, or on neither.
-pub spec fn are_equally_near(one: Wall, other: Wall, sight: View) -> Bool {
+pub spec fn are_equally_near(one: Wall, other: Wall, view: View) -> Bool {
   every number: Int {
     if one.pictures.row(number) is some(picture)
-        and sight.most_lit(picture.tiles) * 10 >= picture.tiles.size * 9 {
-      (band(one, number, sight.eye) == 0) == (band(other, number, sight.eye) == 0)
+        and view.most_lit(picture.tiles) * 10 >= picture.tiles.size * 9 {
+      (band(one, number, view.eye) == 0) == (band(other, number, view.eye) == 0)
     }
   }
 }
@@ -74,14 +74,14 @@ pub proof fn hidden_lines_agree(one: Finds, other: Finds, number: Int) {
   }
 }
 
-pub proof fn sightings_agree(one: Wall, other: Wall, finds: Finds, name: Name, sight: View) {
+pub proof fn sightings_agree(one: Wall, other: Wall, finds: Finds, name: Name, view: View) {
   require differ_only_in_secrets(one, other, finds, name)
-  require are_equally_near(one, other, sight)
-  claim finds.sightings(one, sight, name) == finds.sightings(other, sight, name)
+  require are_equally_near(one, other, view)
+  claim finds.sightings(one, view, name) == finds.sightings(other, view, name)
 
   numbers_agree(one, other, finds, name)
   prove every number: Int {
-    finds.due_at(number, one, sight, name) == finds.due_at(number, other, sight, name)
+    finds.due_at(number, one, view, name) == finds.due_at(number, other, view, name)
   }
 }
 
@@ -96,11 +96,11 @@ pub proof fn clues_agree(
   finds: Finds,
   name: Name,
   number: Int,
-  sight: View,
+  view: View,
 ) {
   require differ_only_in_secrets(one, other, finds, name)
-  require band(one, number, sight.eye) == band(other, number, sight.eye)
+  require band(one, number, view.eye) == band(other, number, view.eye)
   claim if one.pictures.row(number) is some(a) and other.pictures.row(number) is some(b) {
-    clue(a, sight) == clue(b, sight)
+    clue(a, view) == clue(b, view)
   }
 }

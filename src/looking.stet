@@ -3,7 +3,7 @@ import ./guests { Name }
 import ./hall { Heading, Second, Spot }
 import ./hunt { Finds, Sightings }
 import ./optics { Cell, Sight }
-import ./view { Flame, View }
+import ./view { Flame, View, all_count_as_lit, marks_are_true, place_on_screen }
 import ./wall { Wall }
 
 pub type Candle = carried | standing(Spot) | out
@@ -29,8 +29,7 @@ pub fn Glance.text(self) -> Text { @wall + @notes }
 pub fn glance(mosaic: Wall, finds: Finds, you: Onlooker, others: [Spot], second: Second) -> Glance {
   // A cell has a mark just when one of its tiles reflects that flame to you.
   claim every cell: Cell {
-    result.wall.bytes.get(view.place_on_screen(cell))
-      == true_mark(mosaic, you, others, second, cell)
+    result.wall.bytes.get(place_on_screen(cell)) == true_mark(mosaic, you, others, second, cell)
   }
 
   // No picture is hidden for good. Whoever looks from its spot at its moment finds it.
@@ -53,11 +52,11 @@ pub fn glance(mosaic: Wall, finds: Finds, you: Onlooker, others: [Spot], second:
     == (you.quarry is some(number) and mosaic.pictures.row(number) is none)
 
   burning = flames(you, others, second)
-  sight = View(mosaic, you.spot, burning)
+  view = View(mosaic, you.spot, burning)
   prove every cell: Cell {
-    sight.mark(cell).bytes[0] == true_mark(mosaic, you, others, second, cell)
+    view.mark(cell).bytes[0] == true_mark(mosaic, you, others, second, cell)
   } by {
-    view.marks_are_true(sight, mosaic, burning, cell)
+    marks_are_true(view, mosaic, burning, cell)
   }
 
   prove every number: Int {
@@ -65,15 +64,15 @@ pub fn glance(mosaic: Wall, finds: Finds, you: Onlooker, others: [Spot], second:
         and mosaic.pictures.row(number) is some(picture)
         and picture.design.vantage.spot == you.spot
         and picture.design.vantage.second == second {
-      sight.most_lit(picture.tiles) == picture.tiles.size
+      view.most_lit(picture.tiles) == picture.tiles.size
     }
   } by {
     if mosaic.pictures.row(number) is some(picture) {
-      view.all_count_as_lit(sight, mosaic, burning, burning[0], picture.tiles)
+      all_count_as_lit(view, mosaic, burning, burning[0], picture.tiles)
     }
   }
 
-  Sightings { found, glimpsed } = finds.sightings(mosaic, sight, you.name)
+  Sightings { found, glimpsed } = finds.sightings(mosaic, view, you.name)
 
   var notes = whereabouts(you, second)
   is_quarry_down = you.quarry is some(number) and not mosaic.pictures.has(number)
@@ -82,13 +81,13 @@ pub fn glance(mosaic: Wall, finds: Finds, you: Onlooker, others: [Spot], second:
       if is_quarry_down {
         "Picture {number} has been taken down.\n"
       } else {
-        hunt.clue(mosaic.picture(number), sight)
+        hunt.clue(mosaic.picture(number), view)
       }
     )
   }
 
   if not glimpsed.is_empty() { notes.add(hunt.glimpses(mosaic, glimpsed)) }
-  Glance { wall: sight.draw(), notes, found, is_quarry_down }
+  Glance { wall: view.draw(), notes, found, is_quarry_down }
 }
 
 // The end of a watch that found nothing. A hunter who is still burning can't be on the very spot,
@@ -142,9 +141,9 @@ fn whereabouts(you: Onlooker, second: Second) -> Text {
 }
 
 spec fn true_mark(mosaic: Wall, you: Onlooker, others: [Spot], second: Second, cell: Cell) -> u8 {
-  (tiles, eye) = (mosaic.patch(cell), you.spot)
-  if tiles.shines(cell, Sight { eye, flame: hall.attendant(second) }) { return '#' }
-  if you.candle is :carried and tiles.shines(cell, Sight { eye, flame: eye }) { return '*' }
-  if you.candle is :standing(flame) and tiles.shines(cell, Sight { eye, flame }) { return '*' }
-  if any flame in others { tiles.shines(cell, Sight { eye, flame }) } { '.' } else { ' ' }
+  (patch, eye) = (mosaic.patch(cell), you.spot)
+  if patch.shines(cell, Sight { eye, flame: hall.attendant(second) }) { return '#' }
+  if you.candle is :carried and patch.shines(cell, Sight { eye, flame: eye }) { return '*' }
+  if you.candle is :standing(flame) and patch.shines(cell, Sight { eye, flame }) { return '*' }
+  if any flame in others { patch.shines(cell, Sight { eye, flame }) } { '.' } else { ' ' }
 }

@@ -31,13 +31,13 @@ fn survey(mosaic: Wall, sight: Sight) -> List<Outcome> {
   List.filled_by(optics.cell_count, cell => outcome_of(mosaic.patch(cell), cell, sight))
 }
 
-fn outcome_of(tiles: Patch, cell: Cell, sight: Sight) -> Outcome {
+fn outcome_of(patch: Patch, cell: Cell, sight: Sight) -> Outcome {
   claim never panics
 
   // A preview's = and ? are in just the cells that would glint for a visitor who looked.
-  claim (result is :shared) == tiles.shines(cell, sight)
+  claim (result is :shared) == patch.shines(cell, sight)
 
-  match tiles.offer(cell, sight) {
+  match patch.offer(cell, sight) {
     some(:turn(_, _)) => :fresh
     some(:share(_)) => :shared
     none => :lacking
@@ -57,30 +57,31 @@ pub fn at(mosaic: Wall, frame: Frame, vantage: Vantage) -> Proposal {
   foresee(survey(mosaic, vantage.sight()), frame)
 }
 
-pub fn anywhere(mosaic: Wall, sketch: Drawing, vantage: Vantage) -> Proposal {
-  best_place(survey(mosaic, vantage.sight()), sketch, mosaic.pictures.size())
+pub fn anywhere(mosaic: Wall, drawing: Drawing, vantage: Vantage) -> Proposal {
+  best_place(survey(mosaic, vantage.sight()), drawing, mosaic.pictures.size())
 }
 
 // Tries every place. The best lacks the fewest tiles, and then has the fewest strays. Among those,
-// it's the nearest to a home that hops about the wall as pictures are hung, which spreads them out.
-fn best_place(surveyed: [Outcome], sketch: Drawing, pictures_hung: Size) -> Proposal {
-  (last_left, last_top) = (optics.columns - sketch.width, optics.rows - sketch.height)
+// it's the nearest to a home that hops about the wall with the number of pictures that are up,
+// which spreads them out.
+fn best_place(surveyed: [Outcome], drawing: Drawing, pictures_up: Size) -> Proposal {
+  (last_left, last_top) = (optics.columns - drawing.width, optics.rows - drawing.height)
 
   // Strides of 19 and 5 reach every point of a grid of 25 by 13 before they repeat.
-  home_left = last_left * (pictures_hung * 19 % 25) / 24
-  home_top = last_top * (pictures_hung * 5 % 13) / 12
+  home_left = last_left * (pictures_up * 19 % 25) / 24
+  home_top = last_top * (pictures_up * 5 % 13) / 12
 
   var ranks = List<(Int, Int, Int, Int, Int)>()
   for top in 0..=last_top {
     for left in 0..=last_left {
-      trial = foresee(surveyed, sketch.framed_at(left, top) else panic("it's on the wall"))
+      trial = foresee(surveyed, drawing.framed_at(left, top) else panic("it's on the wall"))
       distance = (left - home_left).abs() + 2 * (top - home_top).abs()  // Cells are twice as tall.
       ranks.push((trial.count(:lacking), trial.count(:stray), distance, left, top))
     }
   }
 
   (_, _, _, left, top) = ranks.min() else panic("the wall is larger than any drawing")
-  foresee(surveyed, sketch.framed_at(left, top) else panic("it's on the wall"))
+  foresee(surveyed, drawing.framed_at(left, top) else panic("it's on the wall"))
 }
 
 // Whether the same cells glint for both sights, and the same cells could take a dot.

@@ -14,7 +14,7 @@ import ./placing
 import ./protocol { Complaint, Placement }
 import ./removing
 import ./studio { Sketch }
-import ./view { View }
+import ./view { View, glints_agree, views_agree }
 import ./wall { Remover, Wall }
 
 // The list tells nothing about a hidden spot or moment.
@@ -67,7 +67,7 @@ pub proof fn look_keeps_secrets(
   second: Second,
 ) {
   require differ_only_in_secrets(one, other, finds, you.name)
-  require view.glints_agree(one, other, you.spot, looking.flames(you, others, second))
+  require glints_agree(one, other, you.spot, looking.flames(you, others, second))
   require are_equally_near(one, other, View(one, you.spot, looking.flames(you, others, second)))
   require if you.quarry is some(number) {
     band(one, number, you.spot) == band(other, number, you.spot)
@@ -79,11 +79,11 @@ pub proof fn look_keeps_secrets(
   }
 
   burning = looking.flames(you, others, second)
-  view.views_agree(one, other, you.spot, burning)
-  sight = View(one, you.spot, burning)
-  hunt.sightings_agree(one, other, finds, you.name, sight)
-  hunt.glimpses_agree(one, other, finds, you.name, finds.sightings(one, sight, you.name).glimpsed)
-  if you.quarry is some(number) { hunt.clues_agree(one, other, finds, you.name, number, sight) }
+  views_agree(one, other, you.spot, burning)
+  view = View(one, you.spot, burning)
+  hunt.sightings_agree(one, other, finds, you.name, view)
+  hunt.glimpses_agree(one, other, finds, you.name, finds.sightings(one, view, you.name).glimpsed)
+  if you.quarry is some(number) { hunt.clues_agree(one, other, finds, you.name, number, view) }
 }
 
 // The end of a watch tells only whether the hunted spot is one pace away, and never which way.

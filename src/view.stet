@@ -130,22 +130,22 @@ pub spec fn is_lit_by(
   }
 }
 
-pub proof fn marks_are_true(sight: View, mosaic: Wall, flames: [Flame], cell: Cell) {
-  require sight.is_of(mosaic, flames)
-  claim sight.mark(cell).bytes[0]
-    == if is_lit_by(:attendant, mosaic, sight.eye, flames, cell) {
+pub proof fn marks_are_true(view: View, mosaic: Wall, flames: [Flame], cell: Cell) {
+  require view.is_of(mosaic, flames)
+  claim view.mark(cell).bytes[0]
+    == if is_lit_by(:attendant, mosaic, view.eye, flames, cell) {
       '#'
-    } else if is_lit_by(:you, mosaic, sight.eye, flames, cell) {
+    } else if is_lit_by(:you, mosaic, view.eye, flames, cell) {
       '*'
-    } else if is_lit_by(:other, mosaic, sight.eye, flames, cell) {
+    } else if is_lit_by(:other, mosaic, view.eye, flames, cell) {
       '.'
     } else {
       ' '
     }
 
-  prove every gleam in sight.gleams {
+  prove every gleam in view.gleams {
     gleam.slots[cell].is_empty()
-      != mosaic.patch(cell).shines(cell, Sight { eye: sight.eye, flame: gleam.flame.spot })
+      != mosaic.patch(cell).shines(cell, Sight { eye: view.eye, flame: gleam.flame.spot })
   } by {
     if not gleam.slots[cell].is_empty() { prove gleam.slots[cell].has(gleam.slots[cell][0]) }
   }
@@ -153,21 +153,21 @@ pub proof fn marks_are_true(sight: View, mosaic: Wall, flames: [Flame], cell: Ce
 
 // One flame that lights all of the tiles is enough.
 pub proof fn all_count_as_lit(
-  sight: View,
+  view: View,
   mosaic: Wall,
   flames: [Flame],
   flame: Flame,
   tiles: [Tile],
 ) {
-  require sight.is_of(mosaic, flames), flames.has(flame)
+  require view.is_of(mosaic, flames), flames.has(flame)
   require every tile in tiles {
     mosaic.patch(tile.cell)
-      .glints_at(tile.cell, tile.slot, Sight { eye: sight.eye, flame: flame.spot })
+      .glints_at(tile.cell, tile.slot, Sight { eye: view.eye, flame: flame.spot })
   }
 
-  claim sight.most_lit(tiles) == tiles.size
+  claim view.most_lit(tiles) == tiles.size
 
-  prove every gleam in sight.gleams {
+  prove every gleam in view.gleams {
     if gleam.flame == flame { gleam.lit(tiles) == tiles.size }
   }
 }

@@ -89,7 +89,7 @@ fn Work.design(self) -> Design {
   design("{row_of(@ink)}#", from, 12 + Int(@is_later), left: @left, top: 0)
 }
 
-// The wall as the ticket describes it: just the pictures that are up, and their tiles' tilts.
+// A plain model of the wall: just the pictures that are up, and their tiles' tilts.
 data Hung { number: Int, design: Design, tiles: List<(Tile, Tilt)> }
 type Model { up: List<Hung> = [], last_number: Int = 0 }
 
