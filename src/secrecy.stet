@@ -12,7 +12,7 @@ import ./looking { Onlooker }
 import ./optics { Tile }
 import ./placing
 import ./protocol { Complaint, Placement }
-import ./removing
+import ./remove_command
 import ./studio { Sketch }
 import ./view { View, glints_agree, views_agree }
 import ./wall { Remover, Wall }
@@ -149,7 +149,9 @@ pub proof fn hang_keeps_secrets(
 }
 
 fn ask_to_remove(mosaic: Wall, finds: Finds, number: Int, by: Remover) -> Outcome {
-  :replied(removing.ask(mosaic, finds, number, by) catch complaint { return :refused(complaint) })
+  :replied(remove_command.ask(mosaic, finds, number, by) catch complaint {
+    return :refused(complaint)
+  })
 }
 
 // Asking about a picture tells nothing about a hidden spot or moment, even to the keeper.
@@ -164,10 +166,10 @@ pub proof fn asking_keeps_secrets(one: Wall, other: Wall, finds: Finds, number: 
 fn remove(take mosaic: Wall, number: Int, by: Remover) -> Outcome {
   // allow(lost-edit): only the reply matters here.
   removal = mosaic.take_down(number, by) catch denial {
-    return :refused(removing.complaint(denial))
+    return :refused(remove_command.complaint(denial))
   }
 
-  :replied(removing.report(number, removal))
+  :replied(remove_command.report(number, removal))
 }
 
 // Nor does taking it down, beyond which of its tiles other pictures use.

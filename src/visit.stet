@@ -10,7 +10,7 @@ import ./hall { Second, Spot }
 import ./hunt
 import ./looking { Candle, Glance, Onlooker }
 import ./protocol { Command, Complaint }
-import ./removing
+import ./remove_command
 import ./state { State, database }
 import ./studio { Quota, Sketch }
 import ./ticker { Ticker }
@@ -76,7 +76,7 @@ pub fn Visit.run(edit self, edit connection: listener.Connection, command: Comma
     }
     :ask_to_remove(number) => {
       saved = database.state()
-      removing.ask(saved.wall, saved.finds, number, @remover())
+      remove_command.ask(saved.wall, saved.finds, number, @remover())
     }
     :remove(number) => @remove(number)
   }
@@ -108,8 +108,8 @@ fn Visit.current_sketch(self) -> Sketch {
 fn Visit.remover(self) -> Remover { Remover { name: @name, keeper: @keeper } }
 
 fn Visit.remove(edit self, number: Int) -> Text {
-  removal = removing.take_down(number, @remover())
-  (reply, design) = (removing.report(number, removal), removal.design)
+  removal = remove_command.take_down(number, @remover())
+  (reply, design) = (remove_command.report(number, removal), removal.design)
   if design.artist != @name or @sketch is not none { return reply }
 
   @sketch = Sketch { title: design.title, drawing: design.frame.drawing }

@@ -1,5 +1,5 @@
 // The mosaic, and the pictures that are hidden in it. Only `hang` and `take_down` change it.
-part taking_down
+part wall_removal
 
 import server/store
 import ./drawing { Frame }

@@ -1,4 +1,4 @@
-// The `remove` command: asking about a picture, and taking it down.
+// The `remove` command: its replies, and saving the change that wall_removal.stet makes.
 import error
 import server/rules
 import ./hunt { Finds }

@@ -1,4 +1,4 @@
-// Takes a picture down, and gives back what it alone used.
+// Takes a picture off the wall, and gives back what it alone used.
 part of wall
 
 // Who asks for a picture to come down, and the hall's keeper if it has one.
