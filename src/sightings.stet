@@ -26,7 +26,10 @@ fn Finds.sighting(self, number: Int, picture: Picture, view: View, name: Name) -
 
 // The pictures in sight that this visitor doesn't know yet.
 pub fn Finds.sightings(self, mosaic: Wall, view: View, name: Name) -> Sightings {
+  // The next claims call `numbers`, which the prover won't assume returns. Without this one,
+  // `sightings_agree` couldn't use them.
   claim mosaic.numbers() returns _
+
   claim result.found
     == mosaic.numbers().filter(number => @due_at(number, mosaic, view, name) == some(:found))
   claim result.glimpsed
