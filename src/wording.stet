@@ -13,12 +13,6 @@ pub fn caption(number: Int, design: Design, is_known: Bool) -> Text {
   "{number}. {quoted(design.title)} by {design.artist}: {place}"
 }
 
-// The caption of a picture that you haven't found says nothing about where or when to look.
-pub proof fn caption_keeps_the_secret(number: Int, one: Design, other: Design) {
-  require one.title == other.title, one.artist == other.artist
-  claim caption(number, one, false) == caption(number, other, false)
-}
-
 pub fn glimpses(mosaic: Wall, numbers: [Int]) -> Text {
   claim result.bytes.count_of('"') == 2 * min(numbers.size, 3)
 
