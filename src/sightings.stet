@@ -1,6 +1,8 @@
 // When a look finds a picture, and when it only glimpses one.
 part of hunt
 
+// How far from its spot a picture can be found. The clue "burning" and the advice to take a step go
+// by this too. The claims spell it out for themselves.
 const finding_paces = 1
 
 // A picture is seen when one flame lights nine tenths of its own tiles.
@@ -48,10 +50,11 @@ pub fn Finds.sightings(self, mosaic: Wall, view: View, name: Name) -> Sightings 
   Sightings { found, glimpsed }
 }
 
-// Whether the picture is up, is hidden from this visitor, and has its spot one pace from `eye`.
+// Whether the picture is up and hidden from this visitor, who is burning but isn't on its very
+// spot.
 pub fn Finds.is_a_step_away(self, mosaic: Wall, number: Int, name: Name, eye: Spot) -> Bool {
   design = (mosaic.pictures.get(number) else return false).design
-  not @is_known_to(name, number, design) and eye.paces_to(design.vantage.spot) == 1
+  not @is_known_to(name, number, design) and 0 < eye.paces_to(design.vantage.spot) <= finding_paces
 }
 
 // ## For claims

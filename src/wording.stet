@@ -25,13 +25,14 @@ pub fn glimpses(mosaic: Wall, numbers: [Int]) -> Text {
   "You glimpse {titles.join(", ")}, meant to be seen from elsewhere.\n"
 }
 
-table warmth(paces: Int) -> Str {
-  0..=1   => "burning"  // Near enough to find it.
-  2..=3   => "hot"
-  4..=6   => "warm"
-  7..=11  => "cool"
-  12..=18 => "cold"
-  else    => "freezing"
+// A find can only be made where it's burning. But it takes nine tenths of the tiles too, and a pace
+// from the spot, the attendant may never light that many.
+fn warmth(paces: Int) -> Str {
+  if paces <= finding_paces { return "burning" }
+  if paces <= 3 { return "hot" }
+  if paces <= 6 { return "warm" }
+  if paces <= 11 { return "cool" }
+  if paces <= 18 { "cold" } else { "freezing" }
 }
 
 pub fn clue(picture: Picture, view: View) -> Text {
