@@ -1,5 +1,5 @@
 // What a player can type.
-import error
+import ./complaints { Complaint }
 import ./hall { Heading, Second, Spot }
 import ./optics
 import ./wall { Title, Vantage }
@@ -29,23 +29,6 @@ pub type Command =
 
 // `corner` is the drawing's left and top, from 0. Without one, the server chooses.
 pub data Placement { vantage: Vantage, corner: (Int, Int)? }
-
-// Why a line wasn't carried out, in words for the player.
-pub data Complaint { text: Text }
-
-pub const no_such_picture = "There's no such picture. Type list."
-
-// What to say when a change to the wall couldn't be saved.
-pub fn unsaved(what: Str, failure: error.Error) -> Complaint {
-  Complaint {
-    text: if failure.had_no_effect() {
-      "The {what} couldn't be saved, and the wall is untouched. Try again later."
-    } else {
-      "The {what} may or may not have been saved.\n"
-        + "Until the server restarts, the list may not show whether it was."
-    },
-  }
-}
 
 pub const help = """
   look (or just Enter)                 see the wall: # by the attendant's flame,

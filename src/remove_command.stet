@@ -1,15 +1,15 @@
 // The `remove` command: its replies, and saving the change that wall_removal.stet makes.
 import error
 import server/rules
+import ./complaints { Complaint }
 import ./hunt { Finds }
-import ./protocol { Complaint }
 import ./state { database }
 import ./wall { Denial, Removal, Remover, Wall }
 
 pub fn complaint(denial: Denial) -> Complaint {
   Complaint {
     text: match denial {
-      :no_such_picture => protocol.no_such_picture
+      :no_such_picture => complaints.no_such_picture
       :no_right => "Only its artist or the keeper can take that picture down."
     },
   }
@@ -27,7 +27,7 @@ pub fn take_down(number: Int, by: Remover) -> Removal {
     fail complaint(denial)
   }) catch error.Error(failure) {
     Log.line("can't save a removal: {failure}")
-    fail protocol.unsaved("removal", failure)
+    fail complaints.unsaved("removal", failure)
   }
 }
 

@@ -5,13 +5,14 @@
 //
 // The walls' tilts and reserved blanks may differ too, since a blank is stored with its picture's
 // spot and flame, and a tilt is aimed by them. They only have to agree in what the visitor may see.
+import ./complaints { Complaint }
 import ./guests { Name }
 import ./hall { Second, Spot }
 import ./hunt { Finds, are_equally_near, band, differ_only_in_secrets }
 import ./looking { Onlooker }
 import ./optics { Tile }
 import ./placing
-import ./protocol { Complaint, Placement }
+import ./protocol { Placement }
 import ./remove_command
 import ./studio { Sketch }
 import ./view { View, glints_agree, views_agree }

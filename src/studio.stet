@@ -2,10 +2,11 @@
 import error
 import server/rate
 import server/rules
+import ./complaints { Complaint }
 import ./drawing { Drawing }
 import ./guests { Name }
 import ./placing { Proposal }
-import ./protocol { Complaint, Placement }
+import ./protocol { Placement }
 import ./state { database }
 import ./wall { Design, Title, Wall }
 
@@ -135,6 +136,6 @@ fn save(artist: Name, work: Sketch, placement: Placement) -> Text {
     (state, _) => hang_on(edit state.wall, artist, work, placement),
   ) catch error.Error(failure) {
     Log.line("can't save a picture: {failure}")
-    fail protocol.unsaved("picture", failure)
+    fail complaints.unsaved("picture", failure)
   }
 }

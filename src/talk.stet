@@ -1,6 +1,7 @@
 // Handles one connection: it reads each line, and sends the reply.
 import net
 import server/listener
+import ./complaints { Complaint }
 import ./door { Arrival }
 import ./guests { Name }
 import ./protocol
@@ -44,7 +45,7 @@ pub fn handle_connection(
       reply = visit.run(edit connection, command)
       connection.send(reply)
       if command is :quit { return }
-    } catch protocol.Complaint(complaint) {
+    } catch Complaint(complaint) {
       connection.send("{complaint.text}\n")
     }
   }

@@ -2,6 +2,7 @@
 import server/listener
 import server/rules
 import server/saved_state
+import ./complaints { Complaint }
 import ./crowd { Figure, Presence }
 import ./drawing
 import ./floor_plan
@@ -9,7 +10,7 @@ import ./guests { Name }
 import ./hall { Second, Spot }
 import ./hunt
 import ./looking { Candle, Glance, Onlooker }
-import ./protocol { Command, Complaint }
+import ./protocol { Command }
 import ./remove_command
 import ./state { State, database }
 import ./studio { Quota, Sketch }
@@ -64,7 +65,7 @@ pub fn Visit.run(edit self, edit connection: listener.Connection, command: Comma
     :finders(number) => {
       saved = database.state()
       saved.finds.finders(saved.wall, @name, number)
-        else fail Complaint { text: protocol.no_such_picture }
+        else fail Complaint { text: complaints.no_such_picture }
     }
     :hunt(number) => @hunt(number)
     :draw(title) => @draw(edit connection, title)
@@ -125,7 +126,7 @@ fn Visit.move(edit self, spot: Spot, candle: Candle) -> Text {
 
 fn Visit.hunt(edit self, number: Int?) -> Text {
   if number is some(wanted) and not database.state().wall.pictures.has(wanted) {
-    fail Complaint { text: protocol.no_such_picture }
+    fail Complaint { text: complaints.no_such_picture }
   }
 
   @quarry = number
