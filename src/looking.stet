@@ -22,11 +22,15 @@ pub data Onlooker { name: Name, spot: Spot, candle: Candle, quarry: Int? }
 
 // `found` has the pictures that this look finds, which the caller has yet to save. If it says that
 // the quarry is down, the caller has to end the hunt.
-pub data Glance { wall: Text, notes: Text, found: List<Int>, is_quarry_down: Bool }
+pub data Description { wall: Text, notes: Text, found: List<Int>, is_quarry_down: Bool }
 
-pub fn Glance.text(self) -> Text { @wall + @notes }
-
-pub fn glance(mosaic: Wall, finds: Finds, you: Onlooker, others: [Spot], second: Second) -> Glance {
+pub fn describe(
+  mosaic: Wall,
+  finds: Finds,
+  you: Onlooker,
+  others: [Spot],
+  second: Second,
+) -> Description {
   // A cell has a mark just when one of its tiles reflects that flame to you.
   claim every cell: Cell {
     result.wall.bytes.get(place_on_screen(cell)) == true_mark(mosaic, you, others, second, cell)
@@ -87,7 +91,7 @@ pub fn glance(mosaic: Wall, finds: Finds, you: Onlooker, others: [Spot], second:
   }
 
   if not glimpsed.is_empty() { notes.add(hunt.glimpses(mosaic, glimpsed)) }
-  Glance { wall: view.draw(), notes, found, is_quarry_down }
+  Description { wall: view.draw(), notes, found, is_quarry_down }
 }
 
 // The end of a watch that found nothing. A hunter who is still burning can't be on the very spot,

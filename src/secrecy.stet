@@ -74,8 +74,8 @@ pub proof fn look_keeps_secrets(
     band(one, number, you.spot) == band(other, number, you.spot)
   }
 
-  claim if looking.glance(one, finds, you, others, second) returns reply
-      and looking.glance(other, finds, you, others, second) returns other_reply {
+  claim if looking.describe(one, finds, you, others, second) returns reply
+      and looking.describe(other, finds, you, others, second) returns other_reply {
     reply == other_reply
   }
 

@@ -25,7 +25,7 @@ pub fn handle_connection(
   Arrival { name, new_key } = door.admit(edit connection) else return
   var visit = Visit(name, Quota { address: "{connection.source()}", pictures_per_day }, keeper)
   turns.wait_for_turn(connection)
-  connection.send(visit.look())
+  connection.send(visit.look_now_and_save())
   connection.send("Pictures are hidden in the gold. Type help.\n")
 
   // The wall has pushed the welcome off a small screen. With the longest name, this is 79 wide.

@@ -9,13 +9,13 @@ import ./floor_plan
 import ./guests { Name }
 import ./hall { Second, Spot }
 import ./hunt
-import ./looking { Candle, Glance, Onlooker }
+import ./looking { Candle, Description, Onlooker }
 import ./protocol { Command }
 import ./remove_command
-import ./state { State, database }
+import ./state { database }
 import ./studio { Quota, Sketch }
 import ./ticker { Ticker }
-import ./wall { Remover }
+import ./wall { Remover, Wall }
 
 const find_not_saved =
   "You've seen a picture, but your find may not have been saved. Look again later.\n"
@@ -47,7 +47,7 @@ pub fn Visit.run(edit self, edit connection: listener.Connection, command: Comma
     :help => protocol.help
     :quit => "Good night, {@name}.\n"
     :map => floor_plan.draw(@spot, @presence.others(), hall.second_at(Clock.now()))
-    :look => @look()
+    :look => @look_now_and_save()
     :go(spot) => @move(spot, @candle)
     :walk(heading, paces) => {
       spot = @spot.walk(heading, paces) else fail Complaint { text: "The hall isn't that big." }
@@ -121,7 +121,7 @@ fn Visit.move(edit self, spot: Spot, candle: Candle) -> Text {
   @spot = spot
   @candle = candle
   @presence.show(Figure { name: @name, spot, flame: candle.flame(spot) })
-  @look()
+  @look_now_and_save()
 }
 
 fn Visit.hunt(edit self, number: Int?) -> Text {
@@ -130,20 +130,20 @@ fn Visit.hunt(edit self, number: Int?) -> Text {
   }
 
   @quarry = number
-  @look()
+  @look_now_and_save()
 }
 
 // Shows the wall whenever it changes, and stops at a find so that the picture stays on the screen.
 fn Visit.watch(edit self, edit connection: listener.Connection) -> Text {
   var clock = Ticker(), last_shown = ""
   for _ in 0..hall.circuit_seconds {
-    seen = @glance(clock.second)
-    if not seen.found.is_empty() { return seen.text() }
-    if seen.wall != last_shown or seen.is_quarry_down {
-      connection.send("{seen.text()}Watching. Press Enter to stop.\n")
+    look = @look_and_save(clock.second)
+    if look.has_find { return look.text() }
+    if look.seen.wall != last_shown or look.seen.is_quarry_down {
+      connection.send("{look.text()}Watching. Press Enter to stop.\n")
     }
 
-    last_shown = seen.wall
+    last_shown = look.seen.wall
     if not clock.tick(edit connection) { return "" }
   }
 
@@ -159,40 +159,63 @@ fn Visit.wait(edit self, edit connection: listener.Connection, second: Second) -
     if not clock.tick(edit connection) { return "" }
   }
 
-  @glance(second).text()
+  @look_and_save(second).text()
 }
 
-pub fn Visit.look(edit self) -> Text { @glance(hall.second_at(Clock.now())).text() }
+// ## Looking
+//
+// Any look may find a picture, and a find is saved before it's announced. So commands look by
+// `look_and_save`, and `describe` is the step of it that changes nothing.
 
-// Looks at the wall, and saves any finds.
-fn Visit.glance(edit self, second: Second) -> Glance {
-  taken_down = database.state().wall.taken_down
-  var seen = @peer(second)
-  if not seen.found.is_empty() {
-    is_saved = @save_finds(seen.found)
+// What a look came to, once the server has tried to save its finds.
+data Look {
+  seen: Description,
+  has_find: Bool = false,  // Whether it found a picture that's still up, even if the save failed.
+  announced: List<Int> = [],  // The finds that are surely saved.
+  news: Text = "",  // Announces those, or says that the save may have failed.
+}
 
-    // Nothing is said of a picture that has come down during that wait, so look again if one has.
-    saved = database.state()
-    if saved.wall.taken_down != taken_down {
-      found = seen.found.filter(number => saved.wall.pictures.has(number))
-      seen = Glance { ..@peer(second), found }
-    }
+fn Look.text(self) -> Text { @seen.wall + @seen.notes + @news }
 
-    seen.notes.add(if is_saved { @announce(saved, seen.found) } else { find_not_saved })
-  }
+pub fn Visit.look_now_and_save(edit self) -> Text {
+  @look_and_save(hall.second_at(Clock.now())).text()
+}
 
-  if seen.is_quarry_down { @quarry = none }
-  seen
+fn Visit.look_and_save(edit self, second: Second) -> Look {
+  seen = @describe(second)
+  look = if seen.found.is_empty() { Look { seen } } else { @save_and_announce(seen, second) }
+
+  // A hunt is over once the hunter is told that its picture is down, or that they've found it.
+  is_quarry_found = @quarry is some(number) and look.announced.has(number)
+  if look.seen.is_quarry_down or is_quarry_found { @quarry = none }
+  look
+}
+
+fn Visit.describe(self, second: Second) -> Description {
+  other_flames = crowd.flames_near(@presence.others(), @spot)
+  saved = database.state()
+  looking.describe(saved.wall, saved.finds, @onlooker(), other_flames, second)
 }
 
 fn Visit.onlooker(self) -> Onlooker {
   Onlooker { name: @name, spot: @spot, candle: @candle, quarry: @quarry }
 }
 
-fn Visit.peer(self, second: Second) -> Glance {
-  other_flames = crowd.flames_near(@presence.others(), @spot)
+// Pictures may come down while this waits for the disk, and it then mustn't show or name them.
+fn Visit.save_and_announce(self, take seen: Description, second: Second) -> Look {
+  taken_down_before = database.state().wall.taken_down
+  is_saved = @save_finds(seen.found)
   saved = database.state()
-  looking.glance(saved.wall, saved.finds, @onlooker(), other_flames, second)
+  is_stale = saved.wall.taken_down != taken_down_before
+
+  has_find = seen.found.any(number => saved.wall.pictures.has(number))
+  announced = seen.found.filter(number => is_saved and saved.finds.has(number, @name))
+  Look {
+    seen: if is_stale { @describe(second) } else { seen },
+    has_find,
+    news: if is_saved { announcement(saved.wall, announced) } else { find_not_saved },
+    announced,
+  }
 }
 
 // Returns false if they may not have been saved.
@@ -209,12 +232,10 @@ fn Visit.save_finds(self, numbers: [Int]) -> Bool {
   true
 }
 
-// A find is only announced, and only ends a hunt, once it's saved.
-fn Visit.announce(edit self, saved: State, numbers: [Int]) -> Text {
+fn announcement(mosaic: Wall, numbers: [Int]) -> Text {
   var news = ""
-  for number in numbers.filter(each => saved.finds.has(each, @name)) {
-    news.add("You found {hunt.caption(number, saved.wall.picture(number).design, true)}!\n")
-    if @quarry == some(number) { @quarry = none }
+  for number in numbers {
+    news.add("You found {hunt.caption(number, mosaic.picture(number).design, true)}!\n")
   }
 
   news
