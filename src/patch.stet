@@ -6,7 +6,8 @@ pub type Patch {
   // By slot, as far as the last that was ever claimed. A tile that's past the end, or has been
   // freed, lies flat and throws all light upward.
   pub readonly tilts: List<Tilt> = [],
-  // The sights of the pictures that have a blank here.
+  // The sights of the pictures that have a blank here, in the order that they were reserved.
+  // `keeps_blanks` in state.stet refuses a change that reorders them.
   pub readonly blanks: List<Sight> = [],
 } where tilts.size <= optics.tiles_per_cell
 

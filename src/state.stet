@@ -14,39 +14,17 @@ pub State is store.Tables
 pub const database = saved_state.Database<State>.new()
 
 pub State is saved_state.Stored {
-  // This runs after every change, and nothing is saved if a rule is broken.
+  // This runs after every change, and nothing is saved if a rule is broken. Each `proved require`
+  // has to be here and not in a helper, so that it's proved of the code that makes the change.
   fn rules(before: State, after: State, edit tx: saved_state.Tx) {
-    spare = left_spare(before.wall, after.wall)
-    tiles_stay = after.wall.patches.all_changes(before.wall.patches, (key, was, now) => {
-      earlier = was else return true
-      now is some(later) and Cell.of(key) is some(cell) and keeps_tiles(earlier, later, cell, spare)
-    })
+    guard_patches(before.wall, after.wall, edit tx)
 
-    tx.guard_rule("a claimed tile is never turned, or freed while it's used", tiles_stay)
-
-    blanks_stay = after.wall.patches.all_changes(before.wall.patches, (key, was, now) => {
-      earlier = was else return true
-      now is some(later)
-        and Cell.of(key) is some(cell)
-        and keeps_blanks(earlier, later, cell, spare)
-    })
-
-    tx.guard_rule("a blank that a picture needs is never given up or lit", blanks_stay)
-
-    is_removal = after.wall.taken_down == before.wall.taken_down + 1
-    pictures_stay = after.wall.pictures.all_changes(before.wall.pictures, (_, was, now) => {
-      was is none or (now is none and is_removal)
-    })
-
+    // These four are proved too, which is what `keeps_rule` adds to `guard_rule`.
+    pictures_stay = keeps_pictures(before.wall, after.wall)
     kept_pictures = tx.keeps_rule("a picture is never changed, or lost uncounted", pictures_stay)
     proved require kept_pictures
 
-    (last_before, last_after) = (before.wall.last_number(), after.wall.last_number())
-    numbers_are_new = last_before <= last_after
-      and after.wall.pictures.all_changes(before.wall.pictures, (number, was, _) => {
-        was is not none or last_before < number <= last_after
-      })
-
+    numbers_are_new = gives_new_numbers(before.wall, after.wall)
     kept_numbers = tx.keeps_rule("a number is never given twice", numbers_are_new)
     proved require kept_numbers
 
@@ -61,19 +39,68 @@ pub State is saved_state.Stored {
 
     // Only tests skip the proof, to break a rule on purpose.
     if not tx.skips_proof {
-      proved require after.wall.respects(before.wall)
-        or any number: Int { after.wall.is_without(before.wall, number) }
-      proved require if before.wall.is_sound() { after.wall.is_sound() }
-      proved require if before.wall.is_tidy() { after.wall.is_tidy() }
-      proved require if before.finds.are_on(before.wall) { after.finds.are_on(after.wall) }
+      proved require keeps_order(before, after)
     }
   }
+}
+
+// ## What's proved of every change, and never run
+
+spec fn keeps_order(before: State, after: State) -> Bool {
+  (after.wall.respects(before.wall)
+      or any number: Int { after.wall.is_without(before.wall, number) })
+    and (if before.wall.is_sound() { after.wall.is_sound() })
+    and (if before.wall.is_tidy() { after.wall.is_tidy() })
+    and (if before.finds.are_on(before.wall) { after.finds.are_on(after.wall) })
 }
 
 pub proof fn new_wall_is_sound() {
   claim State {}.wall.is_sound()
     and State {}.wall.is_tidy()
     and State {}.finds.are_on(State {}.wall)
+}
+
+// ## The rules for pictures
+
+fn keeps_pictures(before: Wall, after: Wall) -> Bool {
+  is_removal = after.taken_down == before.taken_down + 1
+  after.pictures.all_changes(before.pictures, (_, was, now) => {
+    was is none or (now is none and is_removal)
+  })
+}
+
+fn gives_new_numbers(before: Wall, after: Wall) -> Bool {
+  (last_before, last_after) = (before.last_number(), after.last_number())
+  last_before <= last_after and after.pictures.all_changes(before.pictures, (number, was, _) => {
+    was is not none or last_before < number <= last_after
+  })
+}
+
+// ## The rules for tiles and blanks
+
+// These two are only checked as the server runs, so they use `guard_rule`. They go by `left_spare`
+// and by the order of a patch's blanks, and no claim describes either. What's proved of the same
+// tiles and blanks is in `keeps_order`.
+fn guard_patches(before: Wall, after: Wall, edit tx: saved_state.Tx) {
+  spare = left_spare(before, after)
+  tiles_stay = all_changed_patches(before, after, spare, keeps_tiles)
+  tx.guard_rule("a claimed tile is never turned, or freed while it's used", tiles_stay)
+
+  blanks_stay = all_changed_patches(before, after, spare, keeps_blanks)
+  tx.guard_rule("a blank that a picture needs is never given up or lit", blanks_stay)
+}
+
+// Whether each saved patch that the change touched is still there, and passes the test.
+fn all_changed_patches(
+  before: Wall,
+  after: Wall,
+  spare: Spare,
+  passes: fn(Patch, Patch, Cell, Spare) -> Bool,
+) -> Bool {
+  after.patches.all_changes(before.patches, (key, was, now) => {
+    earlier = was else return true
+    now is some(later) and Cell.of(key) is some(cell) and passes(earlier, later, cell, spare)
+  })
 }
 
 // What a change may give back: the tiles and blanks that only the picture it took down had.
@@ -107,6 +134,9 @@ fn keeps_tiles(earlier: Patch, later: Patch, cell: Cell, spare: Spare) -> Bool {
   true
 }
 
+// A Patch adds a blank at the end of its list, and releases one without reordering the rest. So the
+// blanks that are still needed come first, as they were, and needn't each be searched for.
+//
 // Only the newly claimed tiles are tried, since another rule says that the rest haven't turned.
 fn keeps_blanks(earlier: Patch, later: Patch, cell: Cell, spare: Spare) -> Bool {
   released = spare.blanks.get(cell)
@@ -121,6 +151,8 @@ fn keeps_blanks(earlier: Patch, later: Patch, cell: Cell, spare: Spare) -> Bool 
 
   true
 }
+
+// ## Changes to several tables
 
 // A picture's finds go with it.
 pub fn State.take_down(edit self, number: Int, by: Remover) -> Removal {
