@@ -318,3 +318,28 @@ pub spec fn Wall.is_sound(self) -> Bool {
     if @pictures.row(number) is some(picture) { 1 <= number <= @last_number() and @holds(picture) }
   }
 }
+
+// Whether each tile that's tilted, and each blank that's reserved, is needed by a picture.
+pub spec fn Wall.is_tidy(self) -> Bool {
+  (every tile: Tile { @tilt(tile) == flat or @uses(tile) }) and every cell: Cell {
+    every sight in @patch(cell).blanks { @needs_blank(cell, sight) }
+  }
+}
+
+pub spec fn Wall.tilt(self, tile: Tile) -> Tilt { @patch(tile.cell).tilt(tile.slot) }
+
+spec fn Picture.has_blank(self, cell: Cell, sight: Sight) -> Bool {
+  @design.frame.has_blank(cell) and @design.vantage.sight() == sight
+}
+
+pub spec fn Wall.uses(self, tile: Tile) -> Bool {
+  any number: Int {
+    @pictures.row(number) is some(picture) and picture.tiles.has(tile)
+  }
+}
+
+pub spec fn Wall.needs_blank(self, cell: Cell, sight: Sight) -> Bool {
+  any number: Int {
+    @pictures.row(number) is some(picture) and picture.has_blank(cell, sight)
+  }
+}

@@ -118,27 +118,9 @@ pub spec fn Wall.lets_remove(self, number: Int, by: Remover) -> Bool {
     and (picture.design.artist == by.name or (by.keeper is some(keeper) and keeper == by.name))
 }
 
-pub spec fn Wall.tilt(self, tile: Tile) -> Tilt { @patch(tile.cell).tilt(tile.slot) }
-
-spec fn Picture.has_blank(self, cell: Cell, sight: Sight) -> Bool {
-  @design.frame.has_blank(cell) and @design.vantage.sight() == sight
-}
-
-pub spec fn Wall.uses(self, tile: Tile) -> Bool {
-  any number: Int {
-    @pictures.row(number) is some(picture) and picture.tiles.has(tile)
-  }
-}
-
 pub spec fn Wall.uses_besides(self, left_out: Int, tile: Tile) -> Bool {
   any number: Int {
     number != left_out and @pictures.row(number) is some(picture) and picture.tiles.has(tile)
-  }
-}
-
-pub spec fn Wall.needs_blank(self, cell: Cell, sight: Sight) -> Bool {
-  any number: Int {
-    @pictures.row(number) is some(picture) and picture.has_blank(cell, sight)
   }
 }
 
@@ -158,13 +140,6 @@ pub spec fn Wall.is_without(self, was: Wall, number: Int) -> Bool {
             and (@needs_blank(cell, sight) or not gone.has_blank(cell, sight)))
       }
     }
-}
-
-// Whether each tile that's tilted, and each blank that's reserved, is needed by a picture.
-pub spec fn Wall.is_tidy(self) -> Bool {
-  (every tile: Tile { @tilt(tile) == flat or @uses(tile) }) and every cell: Cell {
-    every sight in @patch(cell).blanks { @needs_blank(cell, sight) }
-  }
 }
 
 // The other pictures still have all that they need, and all that's left is needed by one of them.
